@@ -1,0 +1,91 @@
+// Decides whether a pile of books stands.
+//
+// Positions are in centimeters from the table's edge, and grow toward the open air, which is the
+// front. A pile lists its books from the bottom up, and a book's index there is its level.
+//
+// A center of weight is a fraction. To keep it exact, it's never divided out: both sides of each
+// comparison are multiplied by its denominator instead.
+import ./books { Book }
+
+pub const table_depth = 100
+
+// Where a book's front end is. It's the book's overhang, if it's positive.
+pub type Offset = Int where -999 <= it <= 999
+
+pub data Placed { book: Book, offset: Offset }
+
+// The stretch that a book or the table covers, including both ends.
+pub data Span { back: Int, front: Int }
+
+pub fn Placed.span(self) -> Span { Span { back: @offset - @book.length, front: @offset } }
+
+// What the book at this level rests on.
+pub fn support(pile: [Placed], level: Int) -> Span {
+  require 0 <= level <= pile.size
+
+  if level == 0 { Span { back: -table_depth, front: 0 } } else { pile[level - 1].span() }
+}
+
+// The rule of balance, as the spec words it. Only claims use these, and they share no code with
+// the functions that they judge.
+
+pub spec fn total_weight(books: [Placed]) -> Int { books.sum(placed => placed.book.weight) }
+
+// Each book's weight times the sum of its two ends, which is twice its center.
+pub spec fn total_moment(books: [Placed]) -> Int {
+  books.sum(placed => placed.book.weight * (2 * placed.offset - placed.book.length))
+}
+
+pub spec fn is_centered_over(books: [Placed], back: Int, front: Int) -> Bool {
+  2 * back * total_weight(books) <= total_moment(books) <= 2 * front * total_weight(books)
+}
+
+pub spec fn holds_at(pile: [Placed], level: Int) -> Bool {
+  if level <= 0 or level > pile.size { return is_centered_over(pile, -table_depth, 0) }
+  below = pile[level - 1]
+  is_centered_over(pile[level..], below.offset - below.book.length, below.offset)
+}
+
+pub spec fn stands(pile: [Placed]) -> Bool {
+  every level in 0..pile.size { holds_at(pile, level) }
+}
+
+// Some books taken together. Their center of weight is at `moment / (2 * weight)`.
+pub data Load { weight: Int = 0, moment: Int = 0 }
+
+pub fn Load.plus(self, placed: Placed) -> Load {
+  Load {
+    weight: @weight + placed.book.weight,
+    moment: @moment + placed.book.weight * (2 * placed.offset - placed.book.length),
+  }
+}
+
+pub fn Load.is_over(self, span: Span) -> Bool {
+  2 * span.back * @weight <= @moment <= 2 * span.front * @weight
+}
+
+// Returns the highest level that tips, or none if the pile stands. The books above that level hold
+// together, so it's where the pile really comes apart.
+pub fn failed_level(pile: [Placed]) -> Size? {
+  claim (result is none) == stands(pile)
+  claim if result is some(failed) {
+    failed < pile.size
+      and not holds_at(pile, failed)
+      and every level in failed + 1..pile.size { holds_at(pile, level) }
+  }
+
+  var load = Load {}
+  for level in reverse 0..pile.size {
+    invariant load.weight == total_weight(pile[level..])
+    invariant load.moment == total_moment(pile[level..])
+    invariant every above in level..pile.size { holds_at(pile, above) }
+
+    load = load.plus(pile[level])
+    prove load.weight == total_weight(pile[level..])
+    prove load.moment == total_moment(pile[level..])
+    prove load.is_over(support(pile, level)) == holds_at(pile, level)
+    if not load.is_over(support(pile, level)) { return level }
+  }
+
+  none
+}
