@@ -9,8 +9,11 @@ import ./books { Book }
 
 pub const table_depth = 100
 
+// This is far beyond where any book of a game could touch the pile.
+pub const max_offset = 999
+
 // Where a book's front end is. It's the book's overhang, if it's positive.
-pub type Offset = Int where -999 <= it <= 999
+pub type Offset = Int where -max_offset <= it <= max_offset
 
 pub data Placed { book: Book, offset: Offset }
 
@@ -62,6 +65,21 @@ pub fn Load.plus(self, placed: Placed) -> Load {
 
 pub fn Load.is_over(self, span: Span) -> Bool {
   2 * span.back * @weight <= @moment <= 2 * span.front * @weight
+}
+
+pub fn load_of(books: [Placed]) -> Load {
+  claim result.weight == total_weight(books) and result.moment == total_moment(books)
+  claim result.weight >= books.size
+
+  var load = Load {}
+  for done, placed in books {
+    invariant load.weight == total_weight(books[..done]) and load.weight >= done
+    invariant load.moment == total_moment(books[..done])
+
+    load = load.plus(placed)
+  }
+
+  load
 }
 
 // Returns the highest level that tips, or none if the pile stands. The books above that level hold
