@@ -20,6 +20,8 @@ pub data Placed { book: Book, offset: Offset }
 // The stretch that a book or the table covers, including both ends.
 pub data Span { back: Int, front: Int }
 
+pub fn Span.overlaps(self, other: Span) -> Bool { @back < other.front and other.back < @front }
+
 pub fn Placed.span(self) -> Span { Span { back: @offset - @book.length, front: @offset } }
 
 // What the book at this level rests on.

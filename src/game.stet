@@ -1,0 +1,189 @@
+// The rules of the duel: whose turn it is, which moves are allowed, and what they score.
+import ./books { Book, Volume }
+import ./balance { Offset, Placed, holds_at, stands }
+import ./safe { Range, with_book }
+
+pub const turns = 12
+pub const slips_each = 2
+
+// The book that every game starts with. It's balanced on the edge, so that the first player doesn't
+// get half a book's length for nothing.
+pub const ledger = Placed { book: Book { length: 10, weight: 4 }, offset: 5 }
+
+pub type Player = first | second
+
+pub fn Player.other(self) -> Player {
+  if self is :first { :second } else { :first }
+}
+
+pub data Standing { points: Int = 0, slips_left: Int = slips_each }
+
+// The places on the cart that both players draft from.
+pub table Slot | letter: Str {
+  a            | "A"
+  b            | "B"
+  c            | "C"
+}
+
+// The drafted book becomes this level of the pile. Any level but a new top one is a slip.
+pub data Move { slot: Slot, level: Size, offset: Offset }
+
+pub type Refusal = game_over | no_such_level | no_slips_left | past_record | misses_support
+
+// The pile as it was when it fell, and the level that gave way.
+pub data Collapse { pile: List<Placed>, level: Size }
+
+pub type Ending = out_of_turns | collapse(Collapse)
+
+pub type Game {
+  pub readonly pile: List<Placed>,
+  pub readonly record: Int,
+  pub readonly cart: [Volume; 3],
+  pub readonly waiting: List<Volume>,   // These refill the cart, in order.
+  pub readonly mover: Player = :first,  // After a collapse, this is still whoever caused it.
+  pub readonly first: Standing = Standing {},
+  pub readonly second: Standing = Standing {},
+  pub readonly ending: Ending? = none,
+}
+  claim stands(@pile)
+  // The record is the pile's overhang, and the players' points are all that's been added to it.
+  claim every placed in @pile { placed.offset <= @record }
+  claim any placed in @pile { placed.offset == @record }
+  claim @first.points + @second.points == @record - ledger.offset
+  claim @first.slips_left >= 0 and @second.slips_left >= 0
+
+// The game lasts one turn more than there are books waiting.
+pub fn Game.new(cart: [Volume; 3], take waiting: List<Volume>) -> Game {
+  Game { pile: [ledger], record: ledger.offset, cart, waiting }
+}
+
+pub fn Game.dealt(seed: Int) -> Game {
+  volumes = books.deal(seed, turns + 2)
+  Game.new([volumes[0], volumes[1], volumes[2]], copy volumes[3..])
+}
+
+pub fn Game.standing(self, player: Player) -> Standing {
+  if player is :first { @first } else { @second }
+}
+
+pub fn Game.volume(self, slot: Slot) -> Volume { @cart[Int(slot)] }
+
+pub fn Game.placed_by(self, move: Move) -> Placed {
+  Placed { book: @volume(move.slot).book(), offset: move.offset }
+}
+
+pub fn Game.is_slip(self, move: Move) -> Bool { move.level < @pile.size }
+
+// The lowest level at which the mover may put a book.
+pub fn Game.lowest_level(self) -> Size {
+  if @standing(@mover).slips_left > 0 { 0 } else { @pile.size }
+}
+
+pub spec fn is_allowed(game: Game, move: Move) -> Bool {
+  slips_left = if game.mover is :first { game.first.slips_left } else { game.second.slips_left }
+  game.ending is none
+    and (move.level == game.pile.size
+      or (move.level < game.pile.size and slips_left > 0 and move.offset <= game.record))
+}
+
+pub spec fn is_safe(game: Game, move: Move) -> Bool {
+  is_allowed(game, move) and stands(with_book(game.pile, move.level, game.placed_by(move)))
+}
+
+// The offsets that are called safe, for the mover to put this book at this level.
+pub fn Game.safe_offsets(self, slot: Slot, level: Size) -> Range {
+  claim -balance.max_offset <= result.low and result.high <= balance.max_offset
+  claim every offset: Offset {
+    result.has(offset) == is_safe(self, Move { slot, level, offset })
+  }
+
+  if @ending is not none or not (@lowest_level() <= level <= @pile.size) {
+    return Range { low: 1, high: 0 }
+  }
+
+  range = safe.safe_range(@pile, level, @volume(slot).book())
+  if level == @pile.size { range } else { Range { ..range, high: min(range.high, @record) } }
+}
+
+fn Game.refusal(self, move: Move) -> Refusal? {
+  claim (result is none) == is_allowed(self, move)
+
+  if @ending is not none { return :game_over }
+  if move.level > @pile.size { return :no_such_level }
+  if move.level < @lowest_level() { return :no_slips_left }
+  if @is_slip(move) and move.offset > @record { return :past_record }
+  none
+}
+
+pub fn Game.has_collapsed(self) -> Bool { @ending is some(:collapse(_)) }
+
+// Plays the mover's turn, or fails with a Refusal.
+pub fn Game.play(edit self, move: Move) {
+  spec before = old self
+  spec tried = with_book(before.pile, move.level, before.placed_by(move))
+  spec gain = if move.level == before.pile.size { max(move.offset - before.record, 0) } else { 0 }
+
+  claim if fails { identical(self, before) }
+  claim if not is_allowed(before, move) { fails }
+  claim if is_safe(before, move) {
+    succeeds
+      and not @has_collapsed()
+      and @pile == tried
+      and @mover != before.mover
+      and @standing(before.mover).points == before.standing(before.mover).points + gain
+      and @standing(@mover) == before.standing(@mover)
+  }
+
+  claim if succeeds and not is_safe(before, move) {
+    @ending is some(:collapse(collapse))
+      and collapse.pile == tried
+      and collapse.level < tried.size
+      and not holds_at(tried, collapse.level)
+      and @winner() is some(winner)
+      and winner != before.mover
+      and @first == before.first
+      and @second == before.second
+  }
+
+  if @refusal(move) is some(refusal) { fail refusal }
+
+  placed = @placed_by(move)
+  var pile = copy @pile
+  pile.insert(move.level, placed)
+  prove pile == tried
+  if balance.failed_level(pile) is some(level) {
+    // A book in thin air is surely a typing mistake, and shouldn't lose the game.
+    if not placed.span().overlaps(balance.support(@pile, move.level)) {
+      fail Refusal.misses_support
+    }
+
+    @ending = :collapse(Collapse { pile, level })
+    return
+  }
+
+  edit standing = if @mover is :first { @first } else { @second }
+  if move.level < @pile.size {
+    standing.slips_left -= 1
+  } else if move.offset > @record {
+    standing.points += move.offset - @record
+    @record = move.offset
+  }
+
+  @pile = pile
+  @mover = @mover.other()
+  if @waiting.is_empty() {
+    @ending = :out_of_turns
+  } else {
+    @cart[Int(move.slot)] = @waiting.remove(0)
+  }
+}
+
+// Returns none for a draw, or if the game isn't over.
+pub fn Game.winner(self) -> Player? {
+  match try @ending {
+    :collapse(_) => @mover.other()
+    :out_of_turns if @first.points > @second.points => :first
+    :out_of_turns if @first.points < @second.points => :second
+    :out_of_turns => none
+  }
+}
