@@ -1,0 +1,144 @@
+// Draws the pile from the side. Players count levels from 1, where the code counts from 0.
+import ./books { Weight }
+import ./balance { Load, Placed, Span }
+import ./game { Collapse }
+
+// An exact number of centimeters.
+data Distance { numerator: Int, denominator: Int } where denominator > 0
+
+// How far a load's center could move each way and still be over its support. It's negative on the
+// side where the center is past the end.
+data Margins { back: Distance, front: Distance }
+
+fn margins(load: Load, span: Span) -> Margins {
+  require load.weight > 0
+  claim (result.back.numerator >= 0 and result.front.numerator >= 0) == load.is_over(span)
+
+  denominator = 2 * load.weight
+  Margins {
+    back: Distance { numerator: load.moment - span.back * denominator, denominator },
+    front: Distance { numerator: span.front * denominator - load.moment, denominator },
+  }
+}
+
+// Rounds down, so that a margin never looks wider than it is. Only an exact zero is shown as 0.
+fn Distance.as_margin(self) -> Text {
+  if @numerator < 0 { return "OVER" }
+  if @numerator == 0 { return "0" }
+  tenths = @numerator * 10 / @denominator
+  if tenths == 0 { "<0.1" } else { "{tenths / 10}.{tenths % 10}" }
+}
+
+// The distance without its sign, as in "2 1/3".
+fn Distance.as_fraction(self) -> Text {
+  whole = @numerator.abs() / @denominator
+  rest = @numerator.abs() % @denominator
+  if rest == 0 { return "{whole}" }
+  common = rest.gcd(@denominator)
+  fraction = "{rest / common}/{@denominator / common}"
+  if whole == 0 { fraction } else { "{whole} {fraction}" }
+}
+
+pub fn signed(offset: Int) -> Text {
+  if offset > 0 { "+{offset}" } else { "{offset}" }
+}
+
+pub fn grams(weight: Weight) -> Text { "{weight * 100} g" }
+
+table cover(weight: Weight) -> Char {
+  1..=3 => '-'
+  4..=6 => '='
+  else  => '#'
+}
+
+// One column is one centimeter, and the picture begins at `left`.
+fn draw_book(placed: Placed, load: Load, left: Int) -> Text {
+  span = placed.span()
+
+  // A center that's between two columns is drawn in the one behind it, unless the book starts
+  // there.
+  is_at_back_end = load.moment == 2 * load.weight * span.back
+  center = if is_at_back_end { span.back } else { load.moment.ceil_div(2 * load.weight) - 1 }
+
+  var row = ""
+  for column in left..max(span.front, center + 1) {
+    row.push_char(
+      if column == center {
+        'o'
+      } else if column < span.back or column >= span.front {
+        ' '
+      } else if column == span.back {
+        '['
+      } else if column == span.front - 1 {
+        ']'
+      } else {
+        cover(placed.book.weight)
+      }
+    )
+  }
+
+  row
+}
+
+fn columns(level: Str, weight: Str, offset: Str, back: Str, front: Str) -> Text {
+  "{level.pad_start(5)} {weight.pad_start(6)} {offset.pad_start(6)} "
+    + "{back.pad_start(5)} {front.pad_start(5)}"
+}
+
+// Draws each level beside its margins, and points out the one that failed, if any.
+pub fn side_view(pile: [Placed], failed: Size? = none) -> List<Text> {
+  var left = -8
+  for placed in pile { left = min(left, placed.span().back - 1) }
+
+  indent = columns("", "", "", "", "")
+  var lines: List<Text> = [
+    "margin, cm".pad_start(indent.size),
+    columns("level", "weight", "offset", "back", "front"),
+  ]
+  for level in reverse 0..pile.size {
+    placed = pile[level]
+    load = balance.load_of(pile[level..])
+    Margins { back, front } = margins(load, balance.support(pile, level))
+    numbers = columns(
+      "{level + 1}",
+      grams(placed.book.weight),
+      signed(placed.offset),
+      back.as_margin(),
+      front.as_margin(),
+    )
+    pointer = if failed == level { "  <-- tips here" } else { "" }
+    lines.push("{numbers} {draw_book(placed, load, left)}{pointer}")
+  }
+
+  lines.push("{indent} {"T".repeat(-left)}{ruler(pile)}")
+  lines.push("{indent} {"table ||".pad_start(-left)}{ruler_numbers(pile)}")
+  lines
+}
+
+// The ruler runs from the table's edge to the first multiple of 5 that's past every book.
+fn ruler_length(pile: [Placed]) -> Int {
+  var overhang = 0
+  for placed in pile { overhang = max(overhang, placed.offset) }
+  (overhang + 1).round_up(5)
+}
+
+fn ruler(pile: [Placed]) -> Text { "....:".repeat(ruler_length(pile) / 5) }
+
+fn ruler_numbers(pile: [Placed]) -> Text {
+  var numbers = ""
+  for mark in 5..=ruler_length(pile) by 5 { numbers.add("{mark}".pad_start(5)) }
+  numbers
+}
+
+// Names the level that failed, and says by exactly how much.
+pub fn explain(collapse: Collapse) -> List<Text> {
+  Collapse { pile, level } = collapse
+  Margins { back, front } = margins(balance.load_of(pile[level..]), balance.support(pile, level))
+  (side, excess) = if front.numerator < 0 { ("front", front) } else { ("back", back) }
+  load = if level + 1 == pile.size { "that book" } else { "levels {level + 1} to {pile.size}" }
+  support = if level == 0 { "the table" } else { "level {level}" }
+  [
+    "Level {level + 1} fails: the center of weight of {load} is",
+    "{excess.as_fraction()} cm past the {side} edge of {support}.",
+  ]
+}

@@ -1,0 +1,50 @@
+import ./books { Book, Length }
+import ./balance { Offset }
+
+fn at(offset: Offset, length: Length, weight: Weight) -> Placed {
+  Placed { book: Book { length, weight }, offset }
+}
+
+test "the side view shows each level's margins and center" {
+  expect side_view([at(5, 10, 4), at(5, 12, 8), at(14, 20, 1)]).join("\n") == """
+                         margin, cm
+    level weight offset  back front
+        3  100 g    +14  11.0   1.0   [--------o---------]
+        2  800 g     +5   4.5   5.4  [#####o####]
+        1  400 g     +5  99.6   0.3    [===o====]
+                                    TTTTTTTT....:....:....:
+                                    table ||    5   10   15
+    """
+}
+
+test "a margin is never shown as wider than it is, nor as 0 unless it's 0" {
+  expect Distance { numerator: 0, denominator: 8 }.as_margin() == "0"
+  expect Distance { numerator: 1, denominator: 200 }.as_margin() == "<0.1"
+  expect Distance { numerator: 199, denominator: 200 }.as_margin() == "0.9"
+  expect Distance { numerator: -1, denominator: 200 }.as_margin() == "OVER"
+}
+
+fn explanation(pile: List<Placed>) -> Text {
+  level = balance.failed_level(pile) else panic("the pile stands")
+  explain(Collapse { pile, level }).join(" ")
+}
+
+test "a collapse is explained with its level and an exact distance" {
+  expect explanation([at(5, 10, 4), at(7, 12, 8)])
+    == "Level 1 fails: the center of weight of levels 1 to 2 is 2/3 cm past the front edge of the table."
+  expect explanation([at(5, 10, 4), at(-3, 9, 1)])
+    == "Level 2 fails: the center of weight of that book is 2 1/2 cm past the back edge of level 1."
+  expect explanation([at(5, 10, 4), at(12, 10, 1)])
+    == "Level 2 fails: the center of weight of that book is 2 cm past the front edge of level 1."
+}
+
+test "the level that failed is pointed out" {
+  lines = side_view([at(5, 10, 4), at(7, 12, 8)], failed: 0)
+  expect lines[3] == "    1  400 g     +5 100.6  OVER    [====o===]  <-- tips here"
+  expect not lines[2].contains("tips")
+}
+
+test "a margin reads OVER just when the pile doesn't stand" (pile: List<Placed>) {
+  expect side_view(pile).any(line => line.contains("OVER"))
+    == (balance.failed_level(pile) is not none)
+}
