@@ -1,0 +1,66 @@
+// Reads what a player types.
+import ./balance { Offset }
+import ./game { Game, Move, Slot }
+
+// A move as it's typed. It has no level if the book goes on top.
+pub data Request { slot: Slot, level: Size? = none, offset: Offset }
+
+pub type Command = play(Request) | slips | look | help | quit
+
+pub table Mistake | message: Str {
+  unknown         | "Type a book and an offset, such as \"A 6\", or \"help\"."
+  bad_slip        | "A slip needs a book, a level and an offset, such as \"slip A 1 4\"."
+  bad_book        | "The books on the cart are A, B and C."
+  bad_level       | "A level is one of the numbers at the left of the side view."
+  bad_offset      | "An offset is a whole number of centimeters from the table's edge, such as 6 or -2."
+  far_offset      | "That's nowhere near the pile."
+}
+
+// Fails with a Mistake.
+pub fn parse(line: Str) -> Command {
+  lower = line.lower_ascii()
+  words = lower.words().list()
+  match words {
+    ["slips"] => :slips
+    ["look"] => :look
+    ["help"] | ["?"] => :help
+    ["quit"] => :quit
+    else => :play(parse_request(words))
+  }
+}
+
+fn parse_request(words: [Str]) -> Request {
+  match words {
+    ["slip", book, level, offset] => Request {
+      slot: parse_slot(book),
+      level: parse_level(level),
+      offset: parse_offset(offset),
+    }
+    ["slip", ..] => fail Mistake.bad_slip
+    [book, offset] if book.size == 1 => Request {
+      slot: parse_slot(book),
+      offset: parse_offset(offset),
+    }
+    else => fail Mistake.unknown
+  }
+}
+
+fn parse_slot(word: Str) -> Slot { Slot.from_name(word) else fail Mistake.bad_book }
+
+// Players count levels from 1.
+fn parse_level(word: Str) -> Size {
+  number = word.to_int() else fail Mistake.bad_level
+  if number < 1 { fail Mistake.bad_level }
+  Size.of(number - 1) else fail Mistake.bad_level
+}
+
+fn parse_offset(word: Str) -> Offset {
+  number = word.to_int() else fail Mistake.bad_offset
+  Offset.of(number) else fail Mistake.far_offset
+}
+
+// Fails if a slip names a level that the pile doesn't have, so that it can't land on top instead.
+pub fn Request.in_game(self, game: Game) -> Move {
+  if @level is some(level) and level >= game.pile.size { fail Mistake.bad_level }
+  Move { slot: @slot, level: @level else game.pile.size, offset: @offset }
+}
