@@ -1,0 +1,151 @@
+// Words everything that the players read, apart from the side view.
+import ./books { Volume }
+import ./game { Game, Move, Player, Refusal, Slot, slips_each, turns }
+import ./safe { Range }
+import ./view { grams, signed }
+
+// How many of the waiting books the players can see.
+pub const books_in_sight = 3
+
+// Reports are in the past tense, so that they read as well with "You" as with a name.
+pub data Names { first: Text, second: Text }
+
+fn Names.of(self, player: Player) -> Str {
+  if player is :first { @first } else { @second }
+}
+
+pub const help = """
+  Take turns to draft a book from the cart and add it to the pile. A book's
+  offset is how far its front end is past the table's edge, in centimeters.
+
+    A 6           put book A on top, at offset +6
+    slip A 2 -1   slip book A in under level 2, at offset -1
+    slips         list the safe ranges for slips
+    look          show the pile again
+    help, quit
+
+  A book on top that beats the record scores a point for each centimeter that it
+  adds. A slip scores nothing and can't pass the record, and you have {slips_each}.
+  The higher score after {turns} turns wins, but whoever topples the pile loses.
+
+  In the side view, each o is the center of weight of that book and all above
+  it. It has to stay over the book below, and the margins say how far it may
+  move. Books drawn with - are light, = middling and # heavy.
+  """
+
+pub table refusal_message(refusal: Refusal) -> Str {
+  :game_over      => "The game is over."
+  :no_such_level  => "The pile has no such level."
+  :no_slips_left  => "You have no slips left."
+  :past_record    => "A slipped book can't stick out past the record."
+  :misses_support => "That book wouldn't rest on anything."
+}
+
+fn range_text(range: Range) -> Text {
+  match range.count() {
+    0 => "none"
+    1 => "{signed(range.low)} only"
+    else => "{signed(range.low)} to {signed(range.high)}"
+  }
+}
+
+fn size_text(volume: Volume) -> Text { "{volume.length} cm, {grams(volume.title.weight)}" }
+
+fn standing_text(game: Game, names: Names, player: Player) -> Text {
+  standing = game.standing(player)
+  "{names.of(player)}: {standing.points.with_noun("point", "points")}, "
+    + standing.slips_left.with_noun("slip", "slips")
+}
+
+fn cart_row(game: Game, slot: Slot) -> Text {
+  volume = game.volume(slot)
+  range = game.safe_offsets(slot, game.pile.size)
+  gain = range.high - game.record
+  prize = if not range.is_empty() and gain > 0 { "scores up to {gain}" } else { "" }
+  row = "  {slot.letter}  {volume.title.text.pad_end(19)} {size_text(volume).pad_start(13)}   "
+    + "safe: {range_text(range).pad_end(11)} {prize}"
+  row.trim_end()
+}
+
+fn has_safe_offset(game: Game, level: Size) -> Bool {
+  Slot.all.any(slot => not game.safe_offsets(slot, level).is_empty())
+}
+
+// The cart, with the mover's safe range on top for each book.
+fn cart(game: Game) -> List<Text> {
+  var lines = Slot.all.map(slot => cart_row(game, slot))
+  if not game.waiting.is_empty() {
+    coming = game.waiting.first_items(books_in_sight).map(volume => size_text(volume))
+    lines.push("  Next onto the cart: {coming.join("; ")}")
+  }
+
+  if has_safe_offset(game, game.pile.size) { return lines }
+  for level in 0..game.pile.size {
+    if has_safe_offset(game, level) { return lines + ["Nothing is safe on top, but a slip is."] }
+  }
+
+  lines + ["No move is safe. Whichever book goes next brings the pile down."]
+}
+
+// All that the mover needs to choose a move.
+pub fn position(game: Game, names: Names) -> List<Text> {
+  heading: List<Text> = [
+    "",
+    "Turn {game.pile.size} of {turns}. The record is {signed(game.record)}.",
+    "{standing_text(game, names, :first)}. {standing_text(game, names, :second)}.",
+  ]
+  heading + view.side_view(game.pile) + [""] + cart(game)
+}
+
+pub fn prompt(game: Game, names: Names) -> Text { "{names.of(game.mover)} to move:" }
+
+pub fn slip_ranges(game: Game) -> List<Text> {
+  if game.lowest_level() == game.pile.size { return [refusal_message(:no_slips_left)] }
+
+  var lines: List<Text> = [slip_row("under level", Slot.all.map(slot => "{slot.letter}"))]
+  for level in reverse 0..game.pile.size {
+    ranges = Slot.all.map(slot => range_text(game.safe_offsets(slot, level)))
+    lines.push(slip_row("{level + 1}", ranges))
+  }
+
+  lines
+}
+
+fn slip_row(level: Str, cells: [Text]) -> Text {
+  row = "{level.pad_start(11)}   {cells.map(cell => cell.pad_end(13)).join("")}"
+  row.trim_end()
+}
+
+// Tells of a move that has been played.
+pub fn report(before: Game, move: Move, after: Game, names: Names) -> Text {
+  name = names.of(before.mover)
+  title = before.volume(move.slot).title.text
+  if before.is_slip(move) {
+    return "{name} slipped \"{title}\" under level {move.level + 1}, at {signed(move.offset)}."
+  }
+
+  placed = "{name} put \"{title}\" on top, at {signed(move.offset)}."
+  gain = after.record - before.record
+  if gain == 0 {
+    placed
+  } else {
+    "{placed} A record, for {gain.with_noun("point", "points")}!"
+  }
+}
+
+// The last screen of a game that's over.
+pub fn result(game: Game, names: Names) -> List<Text> {
+  picture = if game.ending is some(:collapse(collapse)) {
+    ["", "CRASH! Heads turn all over the reading room.", ""]
+      + view.side_view(collapse.pile, collapse.level)
+      + [""]
+      + view.explain(collapse)
+      + ["{names.of(game.mover)} toppled the pile."]
+  } else {
+    ["", "Closing time, and the pile still stands.", ""] + view.side_view(game.pile) + [""]
+  }
+
+  verdict = if game.winner() is some(winner) { "{names.of(winner)} won!" } else { "It's a draw." }
+  score = "{names.first} scored {game.first.points}. {names.second} scored {game.second.points}."
+  picture + ["Record {signed(game.record)}. {score}", verdict]
+}

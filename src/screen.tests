@@ -1,0 +1,41 @@
+const names = Names { first: "Ann", second: "Bo" }
+
+// Both players center each book on the edge, for as long as the game lasts.
+fn centered_game(volume: Volume, turn_count: Size) -> Game {
+  var game = Game.new([volume; 3], List.filled(turn_count - 1, volume))
+  for _ in 0..turn_count {
+    game.play(Move { slot: :a, level: game.pile.size, offset: volume.length / 2 })
+  }
+
+  game
+}
+
+test "a game that runs out of turns ends with the score" {
+  expect result(centered_game(Volume { title: :tax, length: 14 }, 2), names).last_items(2)
+    == ["Record +7. Ann scored 2. Bo scored 0.", "Ann won!"]
+  expect result(centered_game(Volume { title: :tax, length: 10 }, 2), names).last()
+    == "It's a draw."
+}
+
+test "a player who can't go on top is told whether a slip would do" {
+  long = Volume { title: :tax, length: 10 }
+  stub = Volume { title: :haiku, length: 2 }
+  var game = Game.new([long, stub, long], List.filled(9, long))
+  slip = Move { slot: :a, level: 0, offset: 5 }
+  has_slips = each(true, false)
+  for _ in 0..(if has_slips { 2 } else { 4 }) { game.play(slip) }
+
+  // This leaves room for a stub that's wholly past the edge, and for nothing on top of it.
+  game.play(Move { slot: :a, level: game.pile.size, offset: 4 })
+  game.play(Move { slot: :b, level: game.pile.size, offset: 5 })
+
+  expect cart(game)[0].ends_with("safe: none")
+  if has_slips {
+    expect cart(game).last() == "Nothing is safe on top, but a slip is."
+  } else {
+    expect cart(game).last() == "No move is safe. Whichever book goes next brings the pile down."
+    expect slip_ranges(game) == ["You have no slips left."]
+  }
+}
+
+expect range_text(Range { low: 3, high: 3 }) == "+3 only"
