@@ -1,0 +1,136 @@
+// The computer's play. It looks a few turns ahead for points and for traps, and among moves that
+// look equally good, it takes the one that leaves the narrowest safe ranges.
+import ./balance { Offset }
+import ./game { Game, Move, Slot, is_allowed, is_safe }
+
+// `horizon` counts the turns that it weighs, including its own. With more than 4, it would be
+// drafting books that the players can't see yet.
+pub table Skill | librarian: Str | horizon: Int {
+  easy          | "Pip"          | 1
+  normal        | "Miss Dewey"   | 2
+  hard          | "Mr. Borges"   | 4
+}
+
+// More than any lead in points.
+const victory = 10_000
+
+fn safe_moves_at(game: Game, slot: Slot, level: Size) -> List<Move> {
+  claim every move in result { is_safe(game, move) }
+  claim if result.is_empty() {
+    every offset: Offset { not is_safe(game, Move { slot, level, offset }) }
+  }
+
+  range = game.safe_offsets(slot, level)
+  var moves = List<Move>()
+  for offset in reverse range.low..range.high + 1 {
+    invariant every move in moves { is_safe(game, move) }
+    invariant if offset <= range.high { not moves.is_empty() }
+
+    moves.push(Move { slot, level, offset })
+  }
+
+  moves
+}
+
+// Lists moves on top first, so that a slip is only spent when it's better.
+fn safe_moves(game: Game) -> List<Move> {
+  claim every move in result { is_safe(game, move) }
+  claim if result.is_empty() {
+    every move: Move { not is_safe(game, move) }
+  }
+
+  var moves = List<Move>()
+  for level in reverse 0..game.pile.size + 1 {
+    invariant every move in moves { is_safe(game, move) }
+    invariant if moves.is_empty() {
+      every move: Move {
+        if move.level >= level { not is_safe(game, move) }
+      }
+    }
+
+    moves.append(safe_moves_at(game, :a, level))
+    moves.append(safe_moves_at(game, :b, level))
+    moves.append(safe_moves_at(game, :c, level))
+  }
+
+  moves
+}
+
+// Just the two ends of each safe range, which keeps the search small.
+fn boldest_moves(game: Game) -> List<Move> {
+  var moves = List<Move>()
+  for level in reverse game.lowest_level()..game.pile.size + 1 {
+    for slot in Slot.all {
+      range = game.safe_offsets(slot, level)
+      if range.count() >= 1 { moves.push(Move { slot, level, offset: range.high }) }
+      if range.count() >= 2 { moves.push(Move { slot, level, offset: range.low }) }
+    }
+  }
+
+  moves
+}
+
+fn after(game: Game, move: Move) -> Game {
+  var next = copy game
+  next.play(move) catch _ { panic("a safe move was refused") }
+  next
+}
+
+// The lead that the mover can expect after this many turns, by alpha-beta search. It's only exact
+// between `floor` and `ceiling`, since a line outside them is one that a player would avoid.
+fn outlook(game: Game, turns: Int, floor: Int, ceiling: Int) -> Int {
+  if turns == 0 or game.ending is not none {
+    return game.standing(game.mover).points - game.standing(game.mover.other()).points
+  }
+
+  // With no safe move, this stands. A later defeat is better, since it may yet be overlooked.
+  var best = -victory - turns
+  for move in boldest_moves(game) {
+    best = max(best, -outlook(after(game, move), turns - 1, -ceiling, -max(floor, best)))
+    if best >= ceiling { break }
+  }
+
+  best
+}
+
+// How many safe ways the mover has to put a book on top.
+fn room(game: Game) -> Int {
+  Slot.all.sum(slot => game.safe_offsets(slot, game.pile.size).count())
+}
+
+fn best_of(game: Game, moves: [Move], skill: Skill) -> Move {
+  require not moves.is_empty()
+  claim moves.has(result)
+
+  // A move has to beat all that come before it, so ties go to the one that leaves the least room.
+  rooms = moves.map(move => room(after(game, move)))
+  order = List.filled_by(moves.size, index => index).sorted_by(index => rooms[index])
+  var chosen = 0, best = -2 * victory
+  for index in order {
+    lead = -outlook(after(game, moves[index]), skill.horizon - 1, -2 * victory, -best)
+    if lead > best {
+      chosen = index
+      best = lead
+    }
+  }
+
+  moves[chosen]
+}
+
+// With no safe move, a book still has to go somewhere: squarely on top, hoping for the best.
+fn last_resort(game: Game) -> Move {
+  top = game.pile[game.pile.size - 1]
+  offset = top.offset + (game.volume(:a).length - top.book.length) / 2
+  Move { slot: :a, level: game.pile.size, offset }
+}
+
+pub fn choose(game: Game, skill: Skill) -> Move {
+  require game.ending is none
+  claim is_allowed(game, result)
+  claim every move: Move {
+    if is_safe(game, move) { is_safe(game, result) }
+  }
+
+  moves = safe_moves(game)
+  if moves.is_empty() { last_resort(game) } else { best_of(game, moves, skill) }
+}
