@@ -2,15 +2,37 @@
 import cli
 import io
 import ./command
-import ./game { Game, Move, Refusal }
+import ./game { Game, Move, Player, Refusal }
+import ./rival { Skill }
 import ./screen { Names }
 
 // A duel of stacking books over a table's edge. Type "help" in the game for the rules.
 data Options {
-  seed: Int?,  // deal the same books as an earlier game
+  rival: Rival = :normal,  // how well the computer plays, or another person
+  second: Bool,            // let the rival move first
+  seed: Int?,              // deal the same books as an earlier game
 }
 
-Options is cli.Cli { seed as "--seed N" }
+Options is cli.Cli { rival as "--rival", seed as "--seed N" }
+
+table Rival | skill: Skill? {
+  easy      | Skill.easy
+  normal    | Skill.normal
+  hard      | Skill.hard
+  human     | none
+}
+
+fn Options.rival_seat(self) -> Player {
+  if @second { :first } else { :second }
+}
+
+fn Options.names(self) -> Names {
+  skill = @rival.skill else return Names { first: "Player 1", second: "Player 2" }
+  match @rival_seat() {
+    :first => Names { first: skill.librarian, second: "You" }
+    :second => Names { first: "You", second: skill.librarian }
+  }
+}
 
 fn print_lines(lines: [Text]) {
   for line in lines { Console.print(line) }
@@ -61,13 +83,17 @@ fn take_turn(edit game: Game, edit input: io.Reader, names: Names) -> Bool {
 
 fn run(options: Options) {
   seed = options.seed else Random.below(1_000_000)
-  names = Names { first: "Player 1", second: "Player 2" }
+  names = options.names()
   Console.print("BOOKS OVER THE EDGE (seed {seed})\n")
   Console.print(screen.help)
 
   var game = Game.dealt(seed), input = io.stdin()
   while game.ending is none {
-    if not take_turn(edit game, edit input, names) {
+    if options.rival.skill is some(skill) and game.mover == options.rival_seat() {
+      play_move(edit game, rival.choose(game, skill), names) catch _ {
+        panic("the computer's move was refused")
+      }
+    } else if not take_turn(edit game, edit input, names) {
       Console.print("The books go back on their shelves, with the game unfinished.")
       return
     }

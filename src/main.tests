@@ -2,7 +2,7 @@
 import server/scenarios { becomes_true, run_command, start_command }
 
 // Seed 1 deals A: 8 cm, 700 g; B: 12 cm, 500 g; and C: 10 cm, 600 g.
-const two_players = "--seed 1"
+const two_players = "--seed 1 --rival human"
 
 fn with_tool(scene: fn()) { scenarios.run(main, autostart: false, scene) }
 
@@ -81,5 +81,19 @@ test "each line is answered before the next is read" with scenarios {
 }
 
 test "a bad option is refused" with scenarios {
-  with_tool(() => { expect run_command("--seed x").exit_code == 2 })
+  with_tool(() => {
+    expect run_command(each("--seed x", "--rival cat")).exit_code == 2
+  })
+}
+
+test "the computer answers a move, or opens the game if you go second" with scenarios {
+  with_tool(() => {
+    answered = output_of("--seed 1", "b 6\n")
+    expect answered.contains("A record, for 1 point!\nMiss Dewey ")
+    expect answered.contains("Turn 3 of 12") and not answered.contains("Turn 2 of 12")
+
+    opened = output_of("--seed 1 --rival hard --second", "")
+    expect opened.contains("Turn 2 of 12") and not opened.contains("Turn 1 of 12")
+    expect opened.contains("Mr. Borges: ") and opened.contains("You to move:")
+  })
 }

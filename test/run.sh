@@ -11,7 +11,7 @@ expect_text() {
   printf '\377\376\000\n'
   head -c 10000000 /dev/zero | tr '\0' x
   printf '\nb 6\r\nc 6'
-} | "$PROGRAM" --seed 1 > out
+} | "$PROGRAM" --seed 1 --rival human > out
 expect_text 'Level 1 fails'
 expect_text 'Player 1 won!'
 
