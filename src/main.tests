@@ -20,8 +20,8 @@ test "the first turn shows the pile, the cart and the safe ranges" with scenario
                            margin, cm
       level weight offset  back front
           1  400 g     +5 100.0     0    [===o====]
-                                      TTTTTTTT....:....:
-                                      table ||    5   10
+                                      TTTTTTTT....:
+                                      table ||    5
 
         A  The Joy of Bricks     8 cm, 700 g   safe: -1 to +4
         B  A Weekend in Pisa    12 cm, 500 g   safe: +1 to +6    scores up to 1

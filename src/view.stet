@@ -51,25 +51,49 @@ table cover(weight: Weight) -> Char {
   else  => '#'
 }
 
-// One column is one centimeter, and the picture begins at `left`.
-fn draw_book(placed: Placed, load: Load, left: Int) -> Text {
-  span = placed.span()
+// With the numbers beside it, the picture fits in 80 columns.
+const picture_width = 48
 
-  // A center that's between two columns is drawn in the one behind it, unless the book starts
-  // there.
-  is_at_back_end = load.moment == 2 * load.weight * span.back
-  center = if is_at_back_end { span.back } else { load.moment.ceil_div(2 * load.weight) - 1 }
+// The columns from `left` up to `right`, each `scale` centimeters wide. Column 0 is the first one
+// past the table's edge.
+data Frame { scale: Int, left: Int, right: Int }
+
+// Uses the finest scale at which the pile fits, with a stretch of table and of ruler.
+fn frame_for(pile: [Placed]) -> Frame {
+  var back = 0, front = 0
+  for placed in pile {
+    back = min(back, placed.span().back)
+    front = max(front, placed.offset)
+  }
+
+  var scale = 1
+  loop {
+    left = min(back.floor_div(scale) - 1, -8)
+    right = max(front.ceil_div(scale), 1).round_up(5)
+    if right - left <= picture_width { return Frame { scale, left, right } }
+    scale += 1
+  }
+}
+
+fn draw_book(placed: Placed, load: Load, frame: Frame) -> Text {
+  back = placed.span().back.floor_div(frame.scale)
+  front = placed.offset.ceil_div(frame.scale)
+
+  // A center that's between two columns is drawn in the one behind, unless that's off the book.
+  column_moment = 2 * load.weight * frame.scale
+  is_at_back_end = load.moment == back * column_moment
+  center = if is_at_back_end { back } else { load.moment.ceil_div(column_moment) - 1 }
 
   var row = ""
-  for column in left..max(span.front, center + 1) {
+  for column in frame.left..max(front, center + 1) {
     row.push_char(
       if column == center {
         'o'
-      } else if column < span.back or column >= span.front {
+      } else if column < back or column >= front {
         ' '
-      } else if column == span.back {
+      } else if column == back {
         '['
-      } else if column == span.front - 1 {
+      } else if column == front - 1 {
         ']'
       } else {
         cover(placed.book.weight)
@@ -87,9 +111,7 @@ fn columns(level: Str, weight: Str, offset: Str, back: Str, front: Str) -> Text 
 
 // Draws each level beside its margins, and points out the one that failed, if any.
 pub fn side_view(pile: [Placed], failed: Size? = none) -> List<Text> {
-  var left = -8
-  for placed in pile { left = min(left, placed.span().back - 1) }
-
+  frame = frame_for(pile)
   indent = columns("", "", "", "", "")
   var lines: List<Text> = [
     "margin, cm".pad_start(indent.size),
@@ -100,34 +122,27 @@ pub fn side_view(pile: [Placed], failed: Size? = none) -> List<Text> {
     load = balance.load_of(pile[level..])
     Margins { back, front } = margins(load, balance.support(pile, level))
     numbers = columns(
-      "{level + 1}",
+      if failed == level { "-> {level + 1}" } else { "{level + 1}" },
       grams(placed.book.weight),
       signed(placed.offset),
       back.as_margin(),
       front.as_margin(),
     )
-    pointer = if failed == level { "  <-- tips here" } else { "" }
-    lines.push("{numbers} {draw_book(placed, load, left)}{pointer}")
+    lines.push("{numbers} {draw_book(placed, load, frame)}")
   }
 
-  lines.push("{indent} {"T".repeat(-left)}{ruler(pile)}")
-  lines.push("{indent} {"table ||".pad_start(-left)}{ruler_numbers(pile)}")
-  lines
+  lines + draw_table(frame).map(row => "{indent} {row}")
 }
 
-// The ruler runs from the table's edge to the first multiple of 5 that's past every book.
-fn ruler_length(pile: [Placed]) -> Int {
-  var overhang = 0
-  for placed in pile { overhang = max(overhang, placed.offset) }
-  (overhang + 1).round_up(5)
-}
+// The table, with a ruler that runs out from its edge.
+fn draw_table(frame: Frame) -> [Text; 2] {
+  var top = "T".repeat(-frame.left), below = "table ||".pad_start(-frame.left)
+  for mark in 5..=frame.right by 5 {
+    top.add("....:")
+    below.add("{mark * frame.scale}".pad_start(5))
+  }
 
-fn ruler(pile: [Placed]) -> Text { "....:".repeat(ruler_length(pile) / 5) }
-
-fn ruler_numbers(pile: [Placed]) -> Text {
-  var numbers = ""
-  for mark in 5..=ruler_length(pile) by 5 { numbers.add("{mark}".pad_start(5)) }
-  numbers
+  [top, below]
 }
 
 // Names the level that failed, and says by exactly how much.

@@ -40,11 +40,28 @@ test "a collapse is explained with its level and an exact distance" {
 
 test "the level that failed is pointed out" {
   lines = side_view([at(5, 10, 4), at(7, 12, 8)], failed: 0)
-  expect lines[3] == "    1  400 g     +5 100.6  OVER    [====o===]  <-- tips here"
-  expect not lines[2].contains("tips")
+  expect lines[3] == " -> 1  400 g     +5 100.6  OVER    [====o===]"
+  expect not lines[2].contains("->")
 }
 
 test "a margin reads OVER just when the pile doesn't stand" (pile: List<Placed>) {
   expect side_view(pile).any(line => line.contains("OVER"))
     == (balance.failed_level(pile) is not none)
+}
+
+test "a wide pile is drawn at a coarser scale" {
+  expect side_view([at(4, 40, 9), at(-10, 40, 1), at(2, 40, 1)]).last_items(5).join("\n") == """
+        3  100 g     +2  32.0   8.0        [--------o---------]
+        2  100 g    -10  12.0  28.0  [-----------o------]
+        1  900 g     +4  82.5  17.4         [########o#########]
+                                    TTTTTTTTTTTTTTTTTTTTTTTTTT....:
+                                                      table ||   10
+    """
+}
+
+test "any pile is drawn within the picture's width" (pile: List<Placed>) {
+  frame = frame_for(pile)
+  for level, placed in pile {
+    expect draw_book(placed, balance.load_of(pile[level..]), frame).size <= picture_width
+  }
 }
