@@ -5,7 +5,7 @@ import ./game { Game, Move, Slot }
 // A move as it's typed. It has no level if the book goes on top.
 pub data Request { slot: Slot, level: Size? = none, offset: Offset }
 
-pub type Command = play(Request) | slips | look | help | quit
+pub type Command = play(Request) | preview(Request) | slips | look | help | quit
 
 pub table Mistake | message: Str {
   unknown         | "Type a book and an offset, such as \"A 6\", or \"help\"."
@@ -25,6 +25,7 @@ pub fn parse(line: Str) -> Command {
     ["look"] => :look
     ["help"] | ["?"] => :help
     ["quit"] => :quit
+    ["try", ..] => :preview(parse_request(words[1..]))
     else => :play(parse_request(words))
   }
 }

@@ -1,10 +1,12 @@
 test "moves, in either case and with any spacing" {
   expect parse(each("b 7", " B\t+7 ")) == :play(Request { slot: :b, offset: 7 })
   expect parse("Slip c 1 -3") == :play(Request { slot: :c, level: 0, offset: -3 })
+  expect parse("try a 0") == :preview(Request { slot: :a, offset: 0 })
+  expect parse("try slip a 2 0") == :preview(Request { slot: :a, level: 1, offset: 0 })
 }
 
 test "each mistake is told apart" {
-  expect parse(each("", "a", "a 1 2", "go north", "quit now")) fails :unknown
+  expect parse(each("", "a", "a 1 2", "go north", "quit now", "try", "try look")) fails :unknown
   expect parse(each("slip", "slip a 1", "slip a 1 2 3")) fails :bad_slip
   expect parse(each("d 1", "slip d 1 1")) fails :bad_book
   expect parse(each("slip a 0 1", "slip a x 1", "slip a -9223372036854775808 1")) fails :bad_level

@@ -53,6 +53,7 @@ fn obey(edit game: Game, line: Str, names: Names) -> Progress {
       play_move(edit game, request.in_game(game), names)
       return :moved
     }
+    :preview(request) => print_lines(screen.preview(game, request.in_game(game)))
     :slips => print_lines(screen.slip_ranges(game))
     :look => print_lines(screen.position(game, names))
     :help => Console.print(screen.help)

@@ -97,3 +97,20 @@ test "the computer answers a move, or opens the game if you go second" with scen
     expect opened.contains("Mr. Borges: ") and opened.contains("You to move:")
   })
 }
+
+test "trying a move shows what it would do, and changes nothing" with scenarios {
+  with_tool(() => {
+    output = output_of(two_players, "try b 5\ntry b 7\ntry a 99\nlook\n")
+    expect output.contains("""
+      That's safe, and would score 0 points.
+      It would leave your rival these:
+        A  The Joy of Bricks     8 cm, 700 g   safe: -3 to +4
+        B  Gravity: A Warning   14 cm, 500 g   safe: 0 to +8     scores up to 3
+      """)
+    expect output.contains("That would fall.\nLevel 1 fails")
+    expect output.contains("That book wouldn't rest on anything.")
+
+    (_, some(first_turn)) = output_of(two_players, "").cut_text("Turn 1 of") else panic("no turn")
+    expect output.ends_with(first_turn)
+  })
+}

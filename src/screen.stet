@@ -20,6 +20,7 @@ pub const help = """
 
     A 6           put book A on top, at offset +6
     slip A 2 -1   slip book A in under level 2, at offset -1
+    try A 6       see what a move or a slip would do, without making it
     slips         list the safe ranges for slips
     look          show the pile again
     help, quit
@@ -131,6 +132,23 @@ pub fn report(before: Game, move: Move, after: Game, names: Names) -> Text {
   } else {
     "{placed} A record, for {gain.with_noun("point", "points")}!"
   }
+}
+
+// Shows what a move would do, and what it would leave for the rival. Fails with a Refusal.
+pub fn preview(game: Game, move: Move) -> List<Text> {
+  var next = copy game
+  next.play(move)
+  if next.ending is some(:collapse(collapse)) {
+    return view.side_view(collapse.pile, collapse.level)
+      + ["That would fall."]
+      + view.explain(collapse)
+  }
+
+  gain = next.record - game.record
+  var lines = view.side_view(next.pile)
+  lines.push("That's safe, and would score {gain.with_noun("point", "points")}.")
+  if next.ending is not none { return lines }
+  lines + ["It would leave your rival these:"] + Slot.all.map(slot => cart_row(next, slot))
 }
 
 // The last screen of a game that's over.

@@ -39,3 +39,9 @@ test "a player who can't go on top is told whether a slip would do" {
 }
 
 expect range_text(Range { low: 3, high: 3 }) == "+3 only"
+
+test "a preview of the last move offers the rival nothing" {
+  game = Game.new([Volume { title: :tax, length: 14 }; 3], [])
+  expect preview(game, Move { slot: :a, level: 1, offset: 7 }).last()
+    == "That's safe, and would score 2 points."
+}
