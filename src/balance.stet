@@ -55,6 +55,24 @@ pub spec fn stands(pile: [Placed]) -> Bool {
   every level in 0..pile.size { holds_at(pile, level) }
 }
 
+// The rule only looks at the support's ends. That can't leave a load hanging in the air beside its
+// own bottom book: its center is over that book too, and so over where the two touch.
+pub proof fn rests_where_books_touch(pile: [Placed], level: Int) {
+  require stands(pile), 0 <= level < pile.size
+  claim is_centered_over(
+    pile[level..],
+    pile[level].offset - pile[level].book.length,
+    pile[level].offset,
+  )
+
+  placed = pile[level]
+  prove total_weight(pile[level..]) == total_weight(pile[level + 1..]) + placed.book.weight
+  prove total_moment(pile[level..])
+    == total_moment(pile[level + 1..])
+      + placed.book.weight * (2 * placed.offset - placed.book.length)
+  prove holds_at(pile, level + 1)
+}
+
 // Some books taken together. Their center of weight is at `moment / (2 * weight)`.
 pub data Load { weight: Int = 0, moment: Int = 0 }
 

@@ -134,6 +134,12 @@ pub fn Game.play(edit self, move: Move) {
       and @standing(@mover) == before.standing(@mover)
   }
 
+  claim if is_safe(before, move) {
+    @standing(before.mover).slips_left
+      == before.standing(before.mover).slips_left
+        - (if move.level < before.pile.size { 1 } else { 0 })
+  }
+
   claim if succeeds and not is_safe(before, move) {
     @ending is some(:collapse(collapse))
       and collapse.pile == tried
@@ -180,6 +186,11 @@ pub fn Game.play(edit self, move: Move) {
 
 // Returns none for a draw, or if the game isn't over.
 pub fn Game.winner(self) -> Player? {
+  claim if @ending is some(:out_of_turns) {
+    (result == :first) == (@first.points > @second.points)
+      and (result == :second) == (@second.points > @first.points)
+  }
+
   match try @ending {
     :collapse(_) => @mover.other()
     :out_of_turns if @first.points > @second.points => :first
