@@ -72,6 +72,14 @@ fn has_safe_offset(game: Game, level: Size) -> Bool {
   Slot.all.any(slot => not game.safe_offsets(slot, level).is_empty())
 }
 
+fn is_cornered(game: Game) -> Bool {
+  for level in 0..=game.pile.size {
+    if has_safe_offset(game, level) { return false }
+  }
+
+  true
+}
+
 // The cart, with the mover's safe range on top for each book.
 fn cart(game: Game) -> List<Text> {
   var lines = Slot.all.map(slot => cart_row(game, slot))
@@ -81,10 +89,7 @@ fn cart(game: Game) -> List<Text> {
   }
 
   if has_safe_offset(game, game.pile.size) { return lines }
-  for level in 0..game.pile.size {
-    if has_safe_offset(game, level) { return lines + ["Nothing is safe on top, but a slip is."] }
-  }
-
+  if not is_cornered(game) { return lines + ["Nothing is safe on top, but a slip is."] }
   lines + ["No move is safe. Whichever book goes next brings the pile down."]
 }
 
@@ -119,7 +124,8 @@ fn slip_row(level: Str, cells: [Text]) -> Text {
 
 // Tells of a move that has been played.
 pub fn report(before: Game, move: Move, after: Game, names: Names) -> Text {
-  name = names.of(before.mover)
+  excuse = if is_cornered(before) { "Cornered! " } else { "" }
+  name = excuse + names.of(before.mover)
   title = before.volume(move.slot).title.text
   if before.is_slip(move) {
     return "{name} slipped \"{title}\" under level {move.level + 1}, at {signed(move.offset)}."

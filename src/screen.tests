@@ -35,6 +35,12 @@ test "a player who can't go on top is told whether a slip would do" {
   } else {
     expect cart(game).last() == "No move is safe. Whichever book goes next brings the pile down."
     expect slip_ranges(game) == ["You have no slips left."]
+
+    before = copy game
+    move = Move { slot: :a, level: game.pile.size, offset: 9 }
+    game.play(move)
+    expect report(before, move, game, names)
+      == "Cornered! Ann put \"Tax Law, Abridged\" on top, at +9."
   }
 }
 
