@@ -12,3 +12,15 @@
 4. I score only by setting a new record of overhang, and get just the centimeters that I added.
 5. A move that's refused, or a line that's mistyped, costs me nothing.
 6. The computer plays by my rules, and never topples the stack while it has a safe move.
+
+## Other rules
+- Every game starts with a 10 cm, 400 g book balanced on the edge, so the record starts at +5. Without it, the first player nearly always wins.
+- Books weigh 100 to 900 g, evenly spread, and get longer as the game goes on, from about 8 cm to about 34. The players and the computer can see the next three.
+- The table is 100 cm deep.
+- A slip lifts the books above it straight up. Only the pile that results is judged.
+- An unsafe move is played without a warning, unless the book wouldn't touch what's below it. That's taken for a typing mistake, and refused.
+- Equal scores are a draw.
+- A margin is shown rounded down to 0.1 cm, and as 0 only when it's exactly 0. A collapse gives its distance as an exact fraction.
+- The side view has one column for each centimeter, or a coarser scale if it needs that to fit in 80 columns.
+- The computer weighs 1, 2 or 4 turns, by its skill. Among moves that look equally good, it leaves the fewest safe offsets on top. It never plays at random.
+- Quitting, or the end of the input, leaves the game without a winner and exits with 0. Nothing is saved.
