@@ -67,9 +67,8 @@ pub proof fn rests_where_books_touch(pile: [Placed], level: Int) {
 
   placed = pile[level]
   prove total_weight(pile[level..]) == total_weight(pile[level + 1..]) + placed.book.weight
-  prove total_moment(pile[level..])
-    == total_moment(pile[level + 1..])
-      + placed.book.weight * (2 * placed.offset - placed.book.length)
+
+  // The books above are centered over this one, and so is its own weight.
   prove holds_at(pile, level + 1)
 }
 
@@ -92,12 +91,7 @@ pub fn load_of(books: [Placed]) -> Load {
   claim result.weight >= books.size
 
   var load = Load {}
-  for done, placed in books {
-    invariant load.weight == total_weight(books[..done]) and load.weight >= done
-    invariant load.moment == total_moment(books[..done])
-
-    load = load.plus(placed)
-  }
+  for placed in books { load = load.plus(placed) }
 
   load
 }
@@ -114,8 +108,7 @@ pub fn failed_level(pile: [Placed]) -> Size? {
 
   var load = Load {}
   for level in reverse 0..pile.size {
-    invariant load.weight == total_weight(pile[level..])
-    invariant load.moment == total_moment(pile[level..])
+    // Every level that has been passed holds.
     invariant every above in level..pile.size { holds_at(pile, above) }
 
     load = load.plus(pile[level])

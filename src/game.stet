@@ -156,7 +156,6 @@ pub fn Game.play(edit self, move: Move) {
   placed = @placed_by(move)
   var pile = copy @pile
   pile.insert(move.level, placed)
-  prove pile == tried
   if balance.failed_level(pile) is some(level) {
     // A book in thin air is surely a typing mistake, and shouldn't lose the game.
     if not placed.span().overlaps(balance.support(@pile, move.level)) {

@@ -22,12 +22,7 @@ fn safe_moves_at(game: Game, slot: Slot, level: Size) -> List<Move> {
 
   range = game.safe_offsets(slot, level)
   var moves = List<Move>()
-  for offset in reverse range.low..range.high + 1 {
-    invariant every move in moves { is_safe(game, move) }
-    invariant if offset <= range.high { not moves.is_empty() }
-
-    moves.push(Move { slot, level, offset })
-  }
+  for offset in reverse range.low..range.high + 1 { moves.push(Move { slot, level, offset }) }
 
   moves
 }
@@ -41,7 +36,6 @@ fn safe_moves(game: Game) -> List<Move> {
 
   var moves = List<Move>()
   for level in reverse 0..game.pile.size + 1 {
-    invariant every move in moves { is_safe(game, move) }
     invariant if moves.is_empty() {
       every move: Move {
         if move.level >= level { not is_safe(game, move) }

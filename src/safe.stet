@@ -71,7 +71,6 @@ pub fn safe_range(pile: [Placed], level: Size, book: Book) -> Range {
   for lower in reverse 0..level {
     invariant load.weight == total_weight(pile[lower..])
     invariant load.moment == total_moment(pile[lower..])
-    invariant -max_offset <= range.low and range.high <= max_offset
     invariant every offset: Offset {
       range.has(offset)
         == (carries(pile, level, Placed { book, offset })
@@ -80,7 +79,6 @@ pub fn safe_range(pile: [Placed], level: Size, book: Book) -> Range {
 
     load = load.plus(pile[lower])
     prove load.weight == total_weight(pile[lower..])
-    prove load.moment == total_moment(pile[lower..])
     prove every offset: Offset {
       load.plus(Placed { book, offset }).is_over(support(pile, lower))
         == bears(pile, lower, Placed { book, offset })

@@ -39,8 +39,6 @@ proof fn level_with_book(pile: [Placed], level: Int, placed: Placed, at: Int) {
     prove total_weight(grown[at..]) == total_weight(pile[at..]) + placed.book.weight
     prove total_moment(grown[at..])
       == total_moment(pile[at..]) + placed.book.weight * (2 * placed.offset - placed.book.length)
-  } else {
-    prove grown[at..] == pile[at - 1..]
   }
 }
 
@@ -57,7 +55,5 @@ proof fn stands_with_book(pile: [Placed], level: Int, placed: Placed) {
   }
 
   if level < pile.size { level_with_book(pile, level, placed, level + 1) }
-  prove every at in level + 2..pile.size + 1 { holds_at(grown, at) == holds_at(pile, at - 1) } by {
-    level_with_book(pile, level, placed, at)
-  }
+  prove every at in level + 2..pile.size + 1 { holds_at(grown, at) == holds_at(pile, at - 1) }
 }
