@@ -55,6 +55,13 @@ pub spec fn stands(pile: [Placed]) -> Bool {
   every level in 0..pile.size { holds_at(pile, level) }
 }
 
+// This level tips, and all above it hold together, so it's where the pile really comes apart.
+pub spec fn is_highest_failure(pile: [Placed], failed: Int) -> Bool {
+  0 <= failed < pile.size
+    and not holds_at(pile, failed)
+    and every level in failed + 1..pile.size { holds_at(pile, level) }
+}
+
 // The rule only looks at the support's ends. That can't leave a load hanging in the air beside its
 // own bottom book: its center is over that book too, and so over where the two touch.
 pub proof fn rests_where_books_touch(pile: [Placed], level: Int) {
@@ -96,15 +103,10 @@ pub fn load_of(books: [Placed]) -> Load {
   load
 }
 
-// Returns the highest level that tips, or none if the pile stands. The books above that level hold
-// together, so it's where the pile really comes apart.
+// Returns the highest level that tips, or none if the pile stands.
 pub fn failed_level(pile: [Placed]) -> Size? {
   claim (result is none) == stands(pile)
-  claim if result is some(failed) {
-    failed < pile.size
-      and not holds_at(pile, failed)
-      and every level in failed + 1..pile.size { holds_at(pile, level) }
-  }
+  claim if result is some(failed) { is_highest_failure(pile, failed) }
 
   var load = Load {}
   for level in reverse 0..pile.size {

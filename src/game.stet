@@ -1,6 +1,6 @@
 // The rules of the duel: whose turn it is, which moves are allowed, and what they score.
 import ./books { Book, Volume }
-import ./balance { Offset, Placed, holds_at, stands }
+import ./balance { Offset, Placed, is_highest_failure, stands }
 import ./safe { Range, with_book }
 
 pub const turns = 12
@@ -51,6 +51,10 @@ pub type Game {
   claim any placed in @pile { placed.offset == @record }
   claim @first.points + @second.points == @record - ledger.offset
   claim @first.slips_left >= 0 and @second.slips_left >= 0
+  // However a game came to collapse, the level that's kept for the last screen is the right one.
+  claim if @ending is some(:collapse(collapse)) {
+    is_highest_failure(collapse.pile, collapse.level)
+  }
 
 // The game lasts one turn more than there are books waiting.
 pub fn Game.new(cart: [Volume; 3], take waiting: List<Volume>) -> Game {
@@ -143,8 +147,7 @@ pub fn Game.play(edit self, move: Move) {
   claim if succeeds and not is_safe(before, move) {
     @ending is some(:collapse(collapse))
       and collapse.pile == tried
-      and collapse.level < tried.size
-      and not holds_at(tried, collapse.level)
+      and is_highest_failure(tried, collapse.level)
       and @winner() is some(winner)
       and winner != before.mover
       and @first == before.first

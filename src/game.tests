@@ -78,3 +78,11 @@ test "when the turns run out, the higher score wins" {
 test "a dealt game gives each player six turns" (seed: Int) {
   expect Game.dealt(seed).waiting.size + 1 == 12
 }
+
+test "if a move tips several levels, the collapse names the highest" {
+  var game = small_game()
+
+  // Its center, at 6, is past the ledger's end, and takes the whole pile's past the edge too.
+  game.put(:b, 12)
+  expect game.ending is some(:collapse(Collapse { level: 1, .. }))
+}
