@@ -36,6 +36,7 @@ pub fn Volume.book(self) -> Book { Book { length: @length, weight: @title.weight
 // stand for the rest of the game.
 pub fn deal(seed: Int, count: Size) -> List<Volume> {
   require count <= 15
+  claim result.size == count
 
   var rng = random.new(seed), volumes = List<Volume>()
   for position, title in rng.sample(Title.all, count) {
@@ -49,6 +50,15 @@ test "a deal has no title twice, and its seed repeats it" (seed: Int) {
   volumes = deal(seed, 15)
   expect Set.of(volumes.map(volume => volume.title)).size == 15
   expect deal(seed, 15) == volumes
+}
+
+test "a game's books grow from about 8 cm to about 34" (seed: Int) {
+  for position, volume in deal(seed, 14) { expect (volume.length - (8 + 2 * position)).abs() <= 2 }
+}
+
+test "each weight from 100 to 900 g is as likely as any other" {
+  weight = each(1..=9)
+  expect Title.all.count(title => title.weight == weight) * 9 == Title.all.size
 }
 
 expect deal(1, 15) != deal(2, 15)

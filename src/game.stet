@@ -51,6 +51,8 @@ pub type Game {
   claim any placed in @pile { placed.offset == @record }
   claim @first.points + @second.points == @record - ledger.offset
   claim @first.slips_left >= 0 and @second.slips_left >= 0
+  // The players take turns, and each turn adds one book.
+  claim (@mover is :first) == (@pile.size % 2 == 1)
   // However a game came to collapse, the level that's kept for the last screen is the right one.
   claim if @ending is some(:collapse(collapse)) {
     is_highest_failure(collapse.pile, collapse.level)
@@ -58,23 +60,50 @@ pub type Game {
 
 // The game lasts one turn more than there are books waiting.
 pub fn Game.new(cart: [Volume; 3], take waiting: List<Volume>) -> Game {
+  claim result.pile == [ledger] and result.cart == cart and result.waiting == old waiting
+  claim result.mover is :first and result.ending is none
+  claim result.first == Standing { points: 0, slips_left: 2 } and result.second == result.first
+
   Game { pile: [ledger], record: ledger.offset, cart, waiting }
 }
 
 pub fn Game.dealt(seed: Int) -> Game {
+  claim result.ending is none and result.turns_left() == 12
+
   volumes = books.deal(seed, turns + 2)
   Game.new([volumes[0], volumes[1], volumes[2]], copy volumes[3..])
 }
 
+// This includes the mover's turn.
+pub spec fn Game.turns_left(self) -> Int {
+  if @ending is none { @waiting.size + 1 } else { 0 }
+}
+
+// The claims below use the next two methods, so each has its own in terms of the game's fields.
+
 pub fn Game.standing(self, player: Player) -> Standing {
+  claim result == match player {
+    :first => @first
+    :second => @second
+  }
+
   if player is :first { @first } else { @second }
 }
 
-pub fn Game.volume(self, slot: Slot) -> Volume { @cart[Int(slot)] }
-
 pub fn Game.placed_by(self, move: Move) -> Placed {
+  spec drafted = match move.slot {
+    :a => @cart[0]
+    :b => @cart[1]
+    :c => @cart[2]
+  }
+
+  claim result.book.length == drafted.length and result.book.weight == drafted.title.weight
+  claim result.offset == move.offset
+
   Placed { book: @volume(move.slot).book(), offset: move.offset }
 }
+
+pub fn Game.volume(self, slot: Slot) -> Volume { @cart[Int(slot)] }
 
 pub fn Game.is_slip(self, move: Move) -> Bool { move.level < @pile.size }
 
@@ -144,6 +173,19 @@ pub fn Game.play(edit self, move: Move) {
         - (if move.level < before.pile.size { 1 } else { 0 })
   }
 
+  // A safe move ends the game just when no book is waiting. Otherwise the next book takes the
+  // drafted one's place, and the rest of the cart and the queue stay as they were.
+  claim if is_safe(before, move) {
+    if before.waiting.is_empty() {
+      @ending == :out_of_turns and @cart == before.cart and @waiting.is_empty()
+    } else {
+      @ending is none and @waiting == before.waiting[1..] and every place in 0..3 {
+        @cart[place] == if place == Int(move.slot) { before.waiting[0] } else { before.cart[place] }
+      }
+    }
+  }
+
+  claim if is_safe(before, move) { @turns_left() == before.turns_left() - 1 }
   claim if succeeds and not is_safe(before, move) {
     @ending is some(:collapse(collapse))
       and collapse.pile == tried
@@ -188,6 +230,7 @@ pub fn Game.play(edit self, move: Move) {
 
 // Returns none for a draw, or if the game isn't over.
 pub fn Game.winner(self) -> Player? {
+  claim if @ending is none { result is none }
   claim if @ending is some(:out_of_turns) {
     (result == :first) == (@first.points > @second.points)
       and (result == :second) == (@second.points > @first.points)
