@@ -123,6 +123,21 @@ pub spec fn is_safe(game: Game, move: Move) -> Bool {
   is_allowed(game, move) and stands(with_book(game.pile, move.level, game.placed_by(move)))
 }
 
+// The book shares some of its length with the book below it, or with the table.
+pub spec fn touches_support(game: Game, move: Move) -> Bool {
+  front = move.offset
+  back = front - game.placed_by(move).book.length
+  if move.level > game.pile.size { return false }
+  if move.level == 0 { return back < 0 and front > -balance.table_depth }
+  below = game.pile[move.level - 1]
+  back < below.offset and front > below.offset - below.book.length
+}
+
+// The move is played, for better or worse, and not refused.
+pub spec fn is_accepted(game: Game, move: Move) -> Bool {
+  is_safe(game, move) or (is_allowed(game, move) and touches_support(game, move))
+}
+
 // The offsets that are called safe, for the mover to put this book at this level.
 pub fn Game.safe_offsets(self, slot: Slot, level: Size) -> Range {
   claim -balance.max_offset <= result.low and result.high <= balance.max_offset
@@ -158,6 +173,7 @@ pub fn Game.play(edit self, move: Move) {
 
   claim if fails { identical(self, before) }
   claim if not is_allowed(before, move) { fails }
+  claim succeeds == is_accepted(before, move)
   claim if is_safe(before, move) {
     succeeds
       and not @has_collapsed()

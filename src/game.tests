@@ -86,3 +86,11 @@ test "if a move tips several levels, the collapse names the highest" {
   game.put(:b, 12)
   expect game.ending is some(:collapse(Collapse { level: 1, .. }))
 }
+
+test "an unsafe move is played if the book touches its support by even a centimeter" {
+  (level, touching, missing) = each((1, 24, 25), (1, -4, -5), (0, -99, -100))
+  var game = small_game()
+  expect game.play(Move { slot: :a, level, offset: missing }) fails :misses_support
+  game.play(Move { slot: :a, level, offset: touching })
+  expect game.has_collapsed()
+}

@@ -1,7 +1,7 @@
 // The computer's play. It looks a few turns ahead for points and for traps, and among moves that
 // look equally good, it takes the one that leaves the narrowest safe ranges.
 import ./balance { Offset }
-import ./game { Game, Move, Slot, is_allowed, is_safe }
+import ./game { Game, Move, Slot, is_accepted, is_allowed, is_safe }
 
 // `horizon` counts the turns that it weighs, including its own. With more than 4, it would be
 // drafting books that the players can't see yet.
@@ -121,6 +121,7 @@ fn last_resort(game: Game) -> Move {
 pub fn choose(game: Game, skill: Skill) -> Move {
   require game.ending is none
   claim is_allowed(game, result)
+  claim is_accepted(game, result)  // Even if it's cornered.
   claim every move: Move {
     if is_safe(game, move) { is_safe(game, result) }
   }
