@@ -1,6 +1,6 @@
 // Draws the pile from the side. Players count levels from 1, where the code counts from 0.
 import ./books { Weight }
-import ./balance { Load, Placed, Span }
+import ./balance { Load, Placed, holds_at, total_moment, total_weight }
 import ./game { Collapse }
 
 // An exact number of centimeters.
@@ -10,10 +10,23 @@ data Distance { numerator: Int, denominator: Int } where denominator > 0
 // side where the center is past the end.
 data Margins { back: Distance, front: Distance }
 
-fn margins(load: Load, span: Span) -> Margins {
-  require load.weight > 0
-  claim (result.back.numerator >= 0 and result.front.numerator >= 0) == load.is_over(span)
+// Whether the center of weight of the books is exactly this far in front of the point.
+spec fn is_centered_at(books: [Placed], point: Int, numerator: Int, denominator: Int) -> Bool {
+  total_moment(books) * denominator == 2 * total_weight(books) * (point * denominator + numerator)
+}
 
+// The margins of the book at this level, together with all that's above it.
+fn margins(pile: [Placed], level: Size) -> Margins {
+  require level < pile.size
+  spec front_end = if level == 0 { 0 } else { pile[level - 1].offset }
+  spec back_end = front_end - if level == 0 { 100 } else { pile[level - 1].book.length }
+
+  claim is_centered_at(pile[level..], back_end, result.back.numerator, result.back.denominator)
+  claim is_centered_at(pile[level..], front_end, -result.front.numerator, result.front.denominator)
+  claim (result.back.numerator >= 0 and result.front.numerator >= 0) == holds_at(pile, level)
+
+  load = balance.load_of(pile[level..])
+  span = balance.support(pile, level)
   denominator = 2 * load.weight
   Margins {
     back: Distance { numerator: load.moment - span.back * denominator, denominator },
@@ -21,21 +34,39 @@ fn margins(load: Load, span: Span) -> Margins {
   }
 }
 
-// Rounds down, so that a margin never looks wider than it is. Only an exact zero is shown as 0.
+// Rounds down, so that a margin never looks wider than it is.
+fn Distance.tenths(self) -> Int {
+  require @numerator >= 0
+  claim result * @denominator <= 10 * @numerator < (result + 1) * @denominator
+
+  @numerator * 10 / @denominator
+}
+
+// Only an exact zero is shown as 0.
 fn Distance.as_margin(self) -> Text {
   if @numerator < 0 { return "OVER" }
   if @numerator == 0 { return "0" }
-  tenths = @numerator * 10 / @denominator
+  tenths = @tenths()
   if tenths == 0 { "<0.1" } else { "{tenths / 10}.{tenths % 10}" }
+}
+
+// The distance without its sign, as whole centimeters and a fraction of one.
+fn Distance.split(self) -> (Int, Distance) {
+  claim 0 <= result.1.numerator < result.1.denominator
+  claim (result.0 * result.1.denominator + result.1.numerator) * @denominator
+    == max(@numerator, -@numerator) * result.1.denominator
+
+  whole = @numerator.abs() / @denominator
+  rest = @numerator.abs() % @denominator
+  common = rest.gcd(@denominator)
+  (whole, Distance { numerator: rest / common, denominator: @denominator / common })
 }
 
 // The distance without its sign, as in "2 1/3".
 fn Distance.as_fraction(self) -> Text {
-  whole = @numerator.abs() / @denominator
-  rest = @numerator.abs() % @denominator
-  if rest == 0 { return "{whole}" }
-  common = rest.gcd(@denominator)
-  fraction = "{rest / common}/{@denominator / common}"
+  (whole, rest) = @split()
+  if rest.numerator == 0 { return "{whole}" }
+  fraction = "{rest.numerator}/{rest.denominator}"
   if whole == 0 { fraction } else { "{whole} {fraction}" }
 }
 
@@ -120,7 +151,7 @@ pub fn side_view(pile: [Placed], failed: Size? = none) -> List<Text> {
   for level in reverse 0..pile.size {
     placed = pile[level]
     load = balance.load_of(pile[level..])
-    Margins { back, front } = margins(load, balance.support(pile, level))
+    Margins { back, front } = margins(pile, level)
     numbers = columns(
       if failed == level { "-> {level + 1}" } else { "{level + 1}" },
       grams(placed.book.weight),
@@ -148,7 +179,7 @@ fn draw_table(frame: Frame) -> [Text; 2] {
 // Names the level that failed, and says by exactly how much.
 pub fn explain(collapse: Collapse) -> List<Text> {
   Collapse { pile, level } = collapse
-  Margins { back, front } = margins(balance.load_of(pile[level..]), balance.support(pile, level))
+  Margins { back, front } = margins(pile, level)
   (side, excess) = if front.numerator < 0 { ("front", front) } else { ("back", back) }
   load = if level + 1 == pile.size { "that book" } else { "levels {level + 1} to {pile.size}" }
   support = if level == 0 { "the table" } else { "level {level}" }
