@@ -1,5 +1,7 @@
 import ./books { Book, Length }
 import ./balance { Offset }
+import ./physics
+import ./safe
 
 fn at(offset: Offset, length: Length, weight: Weight) -> Placed {
   Placed { book: Book { length, weight }, offset }
@@ -63,5 +65,33 @@ test "any pile is drawn within the picture's width" (pile: List<Placed>) {
   frame = frame_for(pile)
   for level, placed in pile {
     expect draw_book(placed, balance.load_of(pile[level..]), frame).size <= picture_width
+  }
+}
+
+fn expect_true_picture(pile: List<Placed>) {
+  failed = balance.failed_level(pile)
+  physics.expect_side_view(side_view(pile, failed), pile)
+  if failed is not none { expect explanation(pile) == physics.explanation(pile) }
+}
+
+data Step { book: Book, level: u8, choice: u8, excess: Length }
+
+// A pile that's drawn at random nearly always fails at its top. These are built to stand, and then
+// pushed over each way, so that any level can be the one.
+test "the margins, the picture and a collapse's distance match the pile" (steps: List<Step>) {
+  var pile = List<Placed>()
+  for step in steps.first_items(13) {
+    level = Int(step.level) % (pile.size + 1)
+    range = safe.safe_range(pile, level, step.book)
+    if range.is_empty() { continue }
+    for offset in [range.low - step.excess, range.low, range.high, range.high + step.excess] {
+      var tried = copy pile
+      tried.insert(level, Placed { book: step.book, offset })
+      expect_true_picture(tried)
+    }
+
+    offset = range.high - Int(step.choice) % range.count()
+    pile.insert(level, Placed { book: step.book, offset })
+    expect_true_picture(pile)
   }
 }
