@@ -9,6 +9,9 @@ import ./books { Book }
 
 pub const table_depth = 100
 
+// The starting book, and one for each turn. With this limit, no sum is too large for an Int.
+pub const max_books = 13
+
 // This is far beyond where any book of a game could touch the pile.
 pub const max_offset = 999
 
@@ -18,7 +21,8 @@ pub type Offset = Int where -max_offset <= it <= max_offset
 pub data Placed { book: Book, offset: Offset }
 
 // The stretch that a book or the table covers, including both ends.
-pub data Span { back: Int, front: Int }
+pub data Span { back: BackEnd, front: Offset }
+pub type BackEnd = Int where -max_offset - 40 <= it < max_offset
 
 pub fn Span.overlaps(self, other: Span) -> Bool { @back < other.front and other.back < @front }
 
@@ -79,10 +83,39 @@ pub proof fn rests_where_books_touch(pile: [Placed], level: Int) {
   prove holds_at(pile, level + 1)
 }
 
+// No book floats: each one reaches the book below it, or the table.
+pub proof fn reaches_its_support(pile: [Placed], level: Int) {
+  require stands(pile), 0 <= level < pile.size
+
+  spec front = if level == 0 { 0 } else { pile[level - 1].offset }
+  spec back = front - if level == 0 { table_depth } else { pile[level - 1].book.length }
+  claim pile[level].offset >= back and pile[level].offset - pile[level].book.length <= front
+
+  rests_where_books_touch(pile, level)
+  prove holds_at(pile, level)
+  prove total_weight(pile[level..]) > 0
+}
+
+// So a pile that stands can stray by only a book's length at each level.
+pub proof fn stays_near_the_table(pile: [Placed], level: Int) {
+  require stands(pile), 0 <= level < pile.size
+  claim -table_depth - 40 * level <= pile[level].offset <= 40 + 40 * level
+
+  reaches_its_support(pile, level)
+  if level > 0 { stays_near_the_table(pile, level - 1) }
+}
+
 // Some books taken together. Their center of weight is at `moment / (2 * weight)`.
 pub data Load { weight: Int = 0, moment: Int = 0 }
 
+// Its numbers are no larger than this many books could make them.
+pub spec fn Load.is_within(self, count: Int) -> Bool {
+  0 <= @weight <= 9 * count and -20_000 * count <= @moment <= 20_000 * count
+}
+
 pub fn Load.plus(self, placed: Placed) -> Load {
+  proved require @is_within(max_books)
+
   Load {
     weight: @weight + placed.book.weight,
     moment: @moment + placed.book.weight * (2 * placed.offset - placed.book.length),
@@ -90,21 +123,30 @@ pub fn Load.plus(self, placed: Placed) -> Load {
 }
 
 pub fn Load.is_over(self, span: Span) -> Bool {
+  proved require @is_within(max_books + 1)
+
   2 * span.back * @weight <= @moment <= 2 * span.front * @weight
 }
 
 pub fn load_of(books: [Placed]) -> Load {
+  proved require books.size <= max_books
+  claim result.is_within(books.size)
   claim result.weight == total_weight(books) and result.moment == total_moment(books)
   claim result.weight >= books.size
 
   var load = Load {}
-  for placed in books { load = load.plus(placed) }
+  for count, placed in books {
+    invariant load.is_within(count)
+
+    load = load.plus(placed)
+  }
 
   load
 }
 
 // Returns the highest level that tips, or none if the pile stands.
 pub fn failed_level(pile: [Placed]) -> Size? {
+  proved require pile.size <= max_books
   claim (result is none) == stands(pile)
   claim if result is some(failed) { is_highest_failure(pile, failed) }
 
@@ -112,6 +154,7 @@ pub fn failed_level(pile: [Placed]) -> Size? {
   for level in reverse 0..pile.size {
     // Every level that has been passed holds.
     invariant every above in level..pile.size { holds_at(pile, above) }
+    invariant load.is_within(pile.size - level)
 
     load = load.plus(pile[level])
     prove load.weight == total_weight(pile[level..])

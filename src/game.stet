@@ -50,16 +50,20 @@ pub type Game {
   claim every placed in @pile { placed.offset <= @record }
   claim any placed in @pile { placed.offset == @record }
   claim @first.points + @second.points == @record - ledger.offset
+  claim @first.points >= 0 and @second.points >= 0
   claim @first.slips_left >= 0 and @second.slips_left >= 0
+  // No game goes on for more than its turns.
+  claim @pile.size + @waiting.size + (if @ending == :out_of_turns { 0 } else { 1 }) <= turns + 1
   // The players take turns, and each turn adds one book.
   claim (@mover is :first) == (@pile.size % 2 == 1)
   // However a game came to collapse, the level that's kept for the last screen is the right one.
   claim if @ending is some(:collapse(collapse)) {
-    is_highest_failure(collapse.pile, collapse.level)
+    is_highest_failure(collapse.pile, collapse.level) and collapse.pile.size == @pile.size + 1
   }
 
 // The game lasts one turn more than there are books waiting.
 pub fn Game.new(cart: [Volume; 3], take waiting: List<Volume>) -> Game {
+  require waiting.size < turns
   claim result.pile == [ledger] and result.cart == cart and result.waiting == old waiting
   claim result.mover is :first and result.ending is none
   claim result.first == Standing { points: 0, slips_left: 2 } and result.second == result.first

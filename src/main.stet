@@ -1,4 +1,6 @@
 // Books Over the Edge: a balancing duel that's played a line at a time.
+must not panic
+
 import cli
 import io
 import ./command

@@ -52,6 +52,8 @@ fn safe_moves(game: Game) -> List<Move> {
 
 // Just the two ends of each safe range, which keeps the search small.
 fn boldest_moves(game: Game) -> List<Move> {
+  claim every move in result { is_safe(game, move) }
+
   var moves = List<Move>()
   for level in reverse game.lowest_level()..game.pile.size + 1 {
     for slot in Slot.all {
@@ -65,6 +67,8 @@ fn boldest_moves(game: Game) -> List<Move> {
 }
 
 fn after(game: Game, move: Move) -> Game {
+  proved require is_safe(game, move)
+
   var next = copy game
   next.play(move) catch _ { panic("a safe move was refused") }
   next
@@ -73,6 +77,11 @@ fn after(game: Game, move: Move) -> Game {
 // The lead that the mover can expect after this many turns, by alpha-beta search. It's only exact
 // between `floor` and `ceiling`, since a line outside them is one that a player would avoid.
 fn outlook(game: Game, turns: Int, floor: Int, ceiling: Int) -> Int {
+  require 0 <= turns <= 4
+  proved require -2 * victory <= floor <= 2 * victory and -2 * victory <= ceiling <= 2 * victory
+  claim -victory - turns <= result <= victory + turns
+  decreases turns
+
   if turns == 0 or game.ending is not none {
     return game.standing(game.mover).points - game.standing(game.mover.other()).points
   }
@@ -80,6 +89,8 @@ fn outlook(game: Game, turns: Int, floor: Int, ceiling: Int) -> Int {
   // With no safe move, this stands. A later defeat is better, since it may yet be overlooked.
   var best = -victory - turns
   for move in boldest_moves(game) {
+    invariant -victory - turns <= best <= victory + turns
+
     best = max(best, -outlook(after(game, move), turns - 1, -ceiling, -max(floor, best)))
     if best >= ceiling { break }
   }
@@ -94,6 +105,7 @@ fn room(game: Game) -> Int {
 
 fn best_of(game: Game, moves: [Move], skill: Skill) -> Move {
   require not moves.is_empty()
+  proved require every move in moves { is_safe(game, move) }
   claim moves.has(result)
 
   // A move has to beat all that come before it, so ties go to the one that leaves the least room.
@@ -114,12 +126,14 @@ fn best_of(game: Game, moves: [Move], skill: Skill) -> Move {
 // With no safe move, a book still has to go somewhere: squarely on top, hoping for the best.
 fn last_resort(game: Game) -> Move {
   top = game.pile[game.pile.size - 1]
+  proof balance.stays_near_the_table(game.pile, game.pile.size - 1)
   offset = top.offset + (game.volume(:a).length - top.book.length) / 2
   Move { slot: :a, level: game.pile.size, offset }
 }
 
 pub fn choose(game: Game, skill: Skill) -> Move {
   require game.ending is none
+  claim terminates
   claim is_allowed(game, result)
   claim is_accepted(game, result)  // Even if it's cornered.
   claim every move: Move {

@@ -1,7 +1,7 @@
 // Works out where a book can go without bringing the pile down.
 import ./books { Book }
 import ./balance { Load, Offset, Placed, Span, holds_at, is_centered_over, stands, support }
-import ./balance { max_offset, total_moment, total_weight }
+import ./balance { max_books, max_offset, total_moment, total_weight }
 
 part proofs/safe
 
@@ -12,6 +12,8 @@ pub fn Range.has(self, offset: Int) -> Bool { @low <= offset <= @high }
 pub fn Range.is_empty(self) -> Bool { @low > @high }
 
 pub fn Range.count(self) -> Int {
+  proved require -max_offset <= @low and @high <= max_offset
+
   if @is_empty() { 0 } else { @high - @low + 1 }
 }
 
@@ -27,6 +29,7 @@ pub spec fn with_book(pile: [Placed], level: Int, placed: Placed) -> [Placed] {
 // The offsets at which the book is under the load's center.
 fn offsets_that_carry(load: Load, book: Book) -> Range {
   require load.weight > 0
+  proved require load.is_within(max_books)
   claim every offset: Offset {
     result.has(offset) == load.is_over(Placed { book, offset }.span())
   }
@@ -39,6 +42,7 @@ fn offsets_that_carry(load: Load, book: Book) -> Range {
 
 // The offsets at which the book and the load, taken together, are centered over the span.
 fn offsets_that_balance(load: Load, book: Book, span: Span) -> Range {
+  proved require load.is_within(max_books)
   claim every offset: Offset {
     result.has(offset) == load.plus(Placed { book, offset }).is_over(span)
   }
@@ -55,6 +59,7 @@ fn offsets_that_balance(load: Load, book: Book, span: Span) -> Range {
 // The offsets at which a pile that stands can take this book at this level.
 pub fn safe_range(pile: [Placed], level: Size, book: Book) -> Range {
   require level <= pile.size
+  proved require pile.size <= max_books
   claim -max_offset <= result.low and result.high <= max_offset
   claim if stands(pile) {
     every offset: Offset {
@@ -69,6 +74,7 @@ pub fn safe_range(pile: [Placed], level: Size, book: Book) -> Range {
 
   // The book adds to what each lower level has to bear.
   for lower in reverse 0..level {
+    invariant load.is_within(pile.size - lower)
     invariant load.weight == total_weight(pile[lower..])
     invariant load.moment == total_moment(pile[lower..])
     invariant every offset: Offset {
@@ -79,9 +85,12 @@ pub fn safe_range(pile: [Placed], level: Size, book: Book) -> Range {
 
     load = load.plus(pile[lower])
     prove load.weight == total_weight(pile[lower..])
+    prove load.moment == total_moment(pile[lower..])
     prove every offset: Offset {
       load.plus(Placed { book, offset }).is_over(support(pile, lower))
         == bears(pile, lower, Placed { book, offset })
+    } by {
+      load_bears(pile, lower, load, Placed { book, offset })
     }
 
     range = range.overlap(offsets_that_balance(load, book, support(pile, lower)))

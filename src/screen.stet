@@ -1,5 +1,6 @@
 // Words everything that the players read, apart from the side view.
 import ./books { Volume }
+import ./balance
 import ./game { Game, Move, Player, Refusal, Slot, slips_each, turns }
 import ./safe { Range }
 import ./view { grams, signed }
@@ -43,6 +44,8 @@ pub table refusal_message(refusal: Refusal) -> Str {
 }
 
 fn range_text(range: Range) -> Text {
+  proved require -balance.max_offset <= range.low and range.high <= balance.max_offset
+
   match range.count() {
     0 => "none"
     1 => "{signed(range.low)} only"
@@ -61,8 +64,8 @@ fn standing_text(game: Game, names: Names, player: Player) -> Text {
 fn cart_row(game: Game, slot: Slot) -> Text {
   volume = game.volume(slot)
   range = game.safe_offsets(slot, game.pile.size)
-  gain = range.high - game.record
-  prize = if not range.is_empty() and gain > 0 { "scores up to {gain}" } else { "" }
+  gain = if range.is_empty() { 0 } else { range.high - game.record }
+  prize = if gain > 0 { "scores up to {gain}" } else { "" }
   row = "  {slot.letter}  {volume.title.text.pad_end(19)} {size_text(volume).pad_start(13)}   "
     + "safe: {range_text(range).pad_end(11)} {prize}"
   row.trim_end()

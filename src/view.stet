@@ -1,10 +1,14 @@
 // Draws the pile from the side. Players count levels from 1, where the code counts from 0.
 import ./books { Weight }
-import ./balance { Load, Placed, holds_at, total_moment, total_weight }
+import ./balance { Load, Placed, holds_at, max_books, total_moment, total_weight }
 import ./game { Collapse }
 
 // An exact number of centimeters.
-data Distance { numerator: Int, denominator: Int } where denominator > 0
+data Distance { numerator: Int, denominator: Int }
+  where denominator > 0, -max_numerator <= numerator <= max_numerator
+
+// This leaves room to work in tenths.
+const max_numerator = Int.max_value() / 10
 
 // How far a load's center could move each way and still be over its support. It's negative on the
 // side where the center is past the end.
@@ -18,6 +22,7 @@ spec fn is_centered_at(books: [Placed], point: Int, numerator: Int, denominator:
 // The margins of the book at this level, together with all that's above it.
 fn margins(pile: [Placed], level: Size) -> Margins {
   require level < pile.size
+  proved require pile.size <= max_books
   spec front_end = if level == 0 { 0 } else { pile[level - 1].offset }
   spec back_end = front_end - if level == 0 { 100 } else { pile[level - 1].book.length }
 
@@ -88,6 +93,7 @@ const picture_width = 48
 // The columns from `left` up to `right`, each `scale` centimeters wide. Column 0 is the first one
 // past the table's edge.
 data Frame { scale: Int, left: Int, right: Int }
+  where 1 <= scale <= 1000, -picture_width <= left < 0, 0 < right <= picture_width
 
 // Uses the finest scale at which the pile fits, with a stretch of table and of ruler.
 fn frame_for(pile: [Placed]) -> Frame {
@@ -107,6 +113,8 @@ fn frame_for(pile: [Placed]) -> Frame {
 }
 
 fn draw_book(placed: Placed, load: Load, frame: Frame) -> Text {
+  proved require load.weight > 0 and load.is_within(max_books)
+
   back = placed.span().back.floor_div(frame.scale)
   front = placed.offset.ceil_div(frame.scale)
 
@@ -142,6 +150,8 @@ fn columns(level: Str, weight: Str, offset: Str, back: Str, front: Str) -> Text 
 
 // Draws each level beside its margins, and points out the one that failed, if any.
 pub fn side_view(pile: [Placed], failed: Size? = none) -> List<Text> {
+  proved require pile.size <= max_books
+
   frame = frame_for(pile)
   indent = columns("", "", "", "", "")
   var lines: List<Text> = [
@@ -178,6 +188,8 @@ fn draw_table(frame: Frame) -> [Text; 2] {
 
 // Names the level that failed, and says by exactly how much.
 pub fn explain(collapse: Collapse) -> List<Text> {
+  proved require collapse.level < collapse.pile.size <= max_books
+
   Collapse { pile, level } = collapse
   Margins { back, front } = margins(pile, level)
   (side, excess) = if front.numerator < 0 { ("front", front) } else { ("back", back) }

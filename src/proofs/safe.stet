@@ -17,6 +17,13 @@ spec fn bears(pile: [Placed], level: Int, placed: Placed) -> Bool {
   2 * back * weight <= moment <= 2 * front * weight
 }
 
+// The code's test of a level is the same as `bears`.
+proof fn load_bears(pile: [Placed], level: Int, load: Load, placed: Placed) {
+  require 0 <= level <= pile.size, load.is_within(max_books)
+  require load.weight == total_weight(pile[level..]), load.moment == total_moment(pile[level..])
+  claim load.plus(placed).is_over(support(pile, level)) == bears(pile, level, placed)
+}
+
 // What each level of the new pile needs, in terms of the old pile.
 proof fn level_with_book(pile: [Placed], level: Int, placed: Placed, at: Int) {
   require 0 <= level <= pile.size, 0 <= at <= pile.size
