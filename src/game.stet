@@ -6,6 +6,9 @@ import ./safe { Range, with_book }
 pub const turns = 12
 pub const slips_each = 2
 
+// How many of the waiting books the players can see.
+pub const books_in_sight = 3
+
 // The book that every game starts with. It's balanced on the edge, so that the first player doesn't
 // get half a book's length for nothing.
 pub const ledger = Placed { book: Book { length: 10, weight: 4 }, offset: 5 }
@@ -108,6 +111,18 @@ pub fn Game.placed_by(self, move: Move) -> Placed {
 }
 
 pub fn Game.volume(self, slot: Slot) -> Volume { @cart[Int(slot)] }
+
+// The game as the players know it. A blank takes the place of each book that's out of sight.
+pub fn Game.as_seen(self) -> Game {
+  blank = Volume { title: :haiku, length: 1 }
+  waiting = List.filled_by(@waiting.size, place => if place < books_in_sight {
+    @waiting[place]
+  } else {
+    blank
+  })
+
+  Game { ..self, waiting }
+}
 
 pub fn Game.is_slip(self, move: Move) -> Bool { move.level < @pile.size }
 

@@ -4,7 +4,7 @@ import ./balance { Offset }
 import ./game { Game, Move, Slot, is_accepted, is_allowed, is_safe }
 
 // `horizon` counts the turns that it weighs, including its own. With more than 4, it would be
-// drafting books that the players can't see yet.
+// drafting the blanks that stand for books out of sight.
 pub table Skill | librarian: Str | horizon: Int {
   easy          | "Pip"          | 1
   normal        | "Miss Dewey"   | 2
@@ -140,6 +140,20 @@ pub fn choose(game: Game, skill: Skill) -> Move {
     if is_safe(game, move) { is_safe(game, result) }
   }
 
-  moves = safe_moves(game)
-  if moves.is_empty() { last_resort(game) } else { best_of(game, moves, skill) }
+  seen = game.as_seen()
+  moves = safe_moves(seen)
+  if moves.is_empty() { last_resort(seen) } else { best_of(seen, moves, skill) }
+}
+
+// Two games that differ only in the books after the next three get the same move.
+pub proof fn never_peeks(game: Game, other: Game, skill: Skill) {
+  require game.ending is none, other.ending is none
+  require game.pile == other.pile, game.record == other.record, game.cart == other.cart
+  require game.mover == other.mover, game.first == other.first, game.second == other.second
+  require game.waiting.size == other.waiting.size
+  require game.waiting.first_items(3) == other.waiting.first_items(3)
+  claim choose(game, skill) == choose(other, skill)
+
+  prove game.as_seen().waiting == other.as_seen().waiting
+  prove identical(game.as_seen(), other.as_seen())
 }

@@ -1,6 +1,5 @@
 import ./books { Volume }
-import ./game { Player }
-import ./screen
+import ./game { Player, books_in_sight }
 
 const light = Volume { title: :haiku, length: 20 }
 const heavy = Volume { title: :anvils, length: 10 }
@@ -58,9 +57,28 @@ test "pruning doesn't change the search's answer" {
 
 test "it doesn't peek at books that the players can't see" {
   game = Game.dealt(each(0..10))
-  seen = game.waiting.first_items(screen.books_in_sight)
+  seen = game.waiting.first_items(books_in_sight)
   other = Game.new(game.cart, seen + List.filled(8, each(light, heavy)))
   expect choose(game, :hard) == choose(other, :hard)
+}
+
+fn plain_room(game: Game) -> Int { safe_moves(game).count(move => move.level == game.pile.size) }
+
+// This looks at the real books, so it also shows that the search never gets as far as a blank.
+test "on every turn, it takes the best lead, and among those the least room for the rival" {
+  set_time_limit(120s)
+  (skill, turns) = each((Skill.easy, 1), (Skill.normal, 2), (Skill.hard, 4))
+  var game = Game.dealt(each(0..4))
+  while game.ending is none {
+    move = choose(game, skill)
+    best = safe_moves(game).max_by(option => {
+      next = after(game, option)
+      (-outlook(next, turns - 1, -2 * victory, 2 * victory), -plain_room(next))
+    })
+
+    if best is some(expected) { expect move == expected }
+    game.play(move)
+  }
 }
 
 test "a higher skill wins most games, from either seat" {

@@ -1,12 +1,9 @@
 // Words everything that the players read, apart from the side view.
 import ./books { Volume }
 import ./balance
-import ./game { Game, Move, Player, Refusal, Slot, slips_each, turns }
+import ./game { Game, Move, Player, Refusal, Slot, books_in_sight, slips_each, turns }
 import ./safe { Range }
 import ./view { grams, signed }
-
-// How many of the waiting books the players can see.
-pub const books_in_sight = 3
 
 // Reports are in the past tense, so that they read as well with "You" as with a name.
 pub data Names { first: Text, second: Text }
