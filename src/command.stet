@@ -62,6 +62,13 @@ fn parse_offset(word: Str) -> Offset {
 
 // Fails if a slip names a level that the pile doesn't have, so that it can't land on top instead.
 pub fn Request.in_game(self, game: Game) -> Move {
+  claim fails == (@level is some(level) and level >= game.pile.size)
+  claim if succeeds {
+    result.slot == @slot
+      and result.offset == @offset
+      and game.is_slip(result) == (@level is not none)
+  }
+
   if @level is some(level) and level >= game.pile.size { fail Mistake.bad_level }
   Move { slot: @slot, level: @level else game.pile.size, offset: @offset }
 }

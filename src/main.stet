@@ -50,6 +50,9 @@ fn play_move(edit game: Game, move: Move, names: Names) {
 type Progress = moved | still_thinking | left
 
 fn obey(edit game: Game, line: Str, names: Names) -> Progress {
+  // Only a move that's played changes the game. A mistake, a refusal or a `try` costs nothing.
+  claim if fails or result is not :moved { identical(game, old game) }
+
   match command.parse(line) {
     :play(request) => {
       play_move(edit game, request.in_game(game), names)
@@ -67,6 +70,10 @@ fn obey(edit game: Game, line: Str, names: Names) -> Progress {
 
 // Reads lines until one is a move. Returns false if the player quits, or the input ends.
 fn take_turn(edit game: Game, edit input: io.Reader, names: Names) -> Bool {
+  // However many lines come first, each one finds the game as it was when the turn began.
+  claim before obey(current, _, _) { identical(current, old game) }
+  claim if fails or not result { identical(game, old game) }
+
   print_lines(screen.position(game, names))
   loop {
     Console.print(screen.prompt(game, names))

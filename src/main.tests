@@ -83,6 +83,28 @@ test "each line is answered before the next is read" with scenarios {
   })
 }
 
+test "help can be read again, and costs nothing" with scenarios {
+  with_tool(() => {
+    output = output_of(two_players, each("help\n", "?\n"))
+    expect output.contains("Player 1 to move:\n{screen.help}\nPlayer 1 to move:\n")
+  })
+}
+
+test "with no seed, deals differ, and the seed that's printed repeats the game" with scenarios {
+  with_tool(() => {
+    output = output_of("--second", "")
+    seed = output.lines()[0].trim_prefix("BOOKS OVER THE EDGE (seed ").trim_suffix(")")
+    expect output_of("--second --seed {seed}", "") == output
+    expect output_of("--second", "") != output
+  })
+}
+
+test "nothing is played after quitting" with scenarios {
+  with_tool(() => {
+    expect output_of(two_players, "quit\nb 6\n") == output_of(two_players, "")
+  })
+}
+
 test "a bad option is refused" with scenarios {
   with_tool(() => {
     expect run_command(each("--seed x", "--rival cat")).exit_code == 2

@@ -1,7 +1,7 @@
 // Words everything that the players read, apart from the side view.
 import ./books { Volume }
-import ./balance
-import ./game { Game, Move, Player, Refusal, Slot, books_in_sight, slips_each, turns }
+import ./balance { Offset }
+import ./game { Game, Move, Player, Refusal, Slot, books_in_sight, is_safe, slips_each, turns }
 import ./safe { Range }
 import ./view { grams, signed }
 
@@ -69,11 +69,21 @@ fn cart_row(game: Game, slot: Slot) -> Text {
 }
 
 fn has_safe_offset(game: Game, level: Size) -> Bool {
+  claim result == any slot: Slot {
+    any offset: Offset { is_safe(game, Move { slot, level, offset }) }
+  }
+
   Slot.all.any(slot => not game.safe_offsets(slot, level).is_empty())
 }
 
 fn is_cornered(game: Game) -> Bool {
-  for level in 0..=game.pile.size {
+  claim result == every move: Move { not is_safe(game, move) }
+
+  for level in 0..game.pile.size + 1 {
+    invariant every move: Move {
+      if move.level < level { not is_safe(game, move) }
+    }
+
     if has_safe_offset(game, level) { return false }
   }
 
