@@ -242,7 +242,7 @@ fn play_to_the_end(level: Str, person: Player, seed: Int, style: Style) -> Outco
       rival.choose(game, computer)
     } else {
       chosen = person_move(game, style, edit rng)
-      input.add(typed(chosen, game))
+      input.add("slips\ntry {typed(chosen, game)}{typed(chosen, game)}")
       chosen
     }
 

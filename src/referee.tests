@@ -24,6 +24,14 @@ fn counted(count: Int, noun: Str) -> Text {
 
 fn size_of(volume: Volume) -> Text { "{volume.length} cm, {volume.title.weight}00 g" }
 
+fn range_of(offsets: [Int]) -> Text {
+  match offsets {
+    [] => "none"
+    [only] => "{with_sign(only)} only"
+    else => "{with_sign(offsets[0])} to {with_sign(offsets[offsets.size - 1])}"
+  }
+}
+
 fn Referee.record(self) -> Int {
   @pile.map(placed => Int(placed.offset)).max() else panic("there's no pile")
 }
@@ -69,21 +77,19 @@ fn Referee.expect_side_view(edit self) {
   @unread.remove_range(0, @pile.size + 4)
 }
 
-fn Referee.expect_cart(edit self) {
+fn Referee.expect_books(edit self) {
   for slot in Slot.all {
     offsets = @safe_offsets(slot, @pile.size)
-    range = match offsets {
-      [] => "none"
-      [only] => "{with_sign(only)} only"
-      else => "{with_sign(offsets[0])} to {with_sign(offsets[offsets.size - 1])}"
-    }
-
+    range = range_of(offsets)
     gain = (offsets.last() else 0) - @record()
     prize = if gain > 0 { "scores up to {gain}" } else { "" }
     volume = @cart[Int(slot)]
     @expect_line("{slot.letter} {volume.title.text} {size_of(volume)} safe: {range} {prize}")
   }
+}
 
+fn Referee.expect_cart(edit self) {
+  @expect_books()
   coming = @waiting.first_items(3).map(volume => size_of(volume))
   if not coming.is_empty() { @expect_line("Next onto the cart: {coming.join("; ")}") }
   if @is_cornered() {
@@ -102,7 +108,54 @@ fn Referee.expect_position(edit self) {
   @expect_line(standings.join(" "))
   @expect_side_view()
   @expect_cart()
-  @expect_line("{@seats[@mover].name} to move:")
+}
+
+fn Referee.expect_prompt(edit self) { @expect_line("{@seats[@mover].name} to move:") }
+
+fn Referee.expect_slips(edit self) {
+  if @seats[@mover].slips == 0 {
+    @expect_line("You have no slips left.")
+    return
+  }
+
+  @expect_line("under level A B C")
+  for level in reverse 0..@pile.size {
+    ranges = Slot.all.map(slot => range_of(@safe_offsets(slot, level)))
+    @expect_line("{level + 1} {ranges.join(" ")}")
+  }
+}
+
+fn Referee.expect_explanation(edit self) {
+  expect @unread.first_items(2).join(" ") == physics.explanation(@pile)
+  @unread.remove_range(0, 2)
+}
+
+fn Referee.expect_preview(edit self, move: Move) {
+  var tried = Referee { ..self, pile: @pile_after(move) }
+  tried.expect_side_view()
+  if physics.highest_failure(tried.pile) is not none {
+    tried.expect_line("That would fall.")
+    tried.expect_explanation()
+  } else {
+    gain = tried.record() - @record()
+    tried.expect_line("That's safe, and would score {counted(gain, "point")}.")
+    if not @waiting.is_empty() {
+      tried.cart[Int(move.slot)] = @waiting[0]
+      tried.expect_line("It would leave your rival these:")
+      tried.expect_books()
+    }
+  }
+
+  @unread = tried.unread
+}
+
+fn Referee.expect_thinking(edit self, move: Move) {
+  @expect_position()
+  @expect_prompt()
+  @expect_slips()
+  @expect_prompt()
+  @expect_preview(move)
+  @expect_prompt()
 }
 
 // Returns whether the pile still stands.
@@ -143,8 +196,7 @@ fn Referee.expect_verdict(edit self, winner: Size?) {
 fn Referee.expect_collapse(edit self) {
   @expect_line("CRASH! Heads turn all over the reading room.")
   @expect_side_view()
-  expect @unread.first_items(2).join(" ") == physics.explanation(@pile)
-  @unread.remove_range(0, 2)
+  @expect_explanation()
   @expect_line("{@seats[@mover].name} toppled the pile.")
   @expect_verdict(1 - @mover)
 }
@@ -156,7 +208,8 @@ fn Referee.expect_closing_time(edit self) {
   @expect_verdict(if lead > 0 { 0 } else if lead < 0 { 1 } else { none })
 }
 
-// `output` is all that was printed after the help.
+// `output` is all that was printed after the help. Before each move, a person has to have typed
+// `slips`, and then tried that move.
 pub fn judge(output: Str, seed: Int, seats: [Seat; 2], moves: [Move]) -> Outcome {
   volumes = books.deal(seed, 14)
   var referee = Referee {
@@ -170,7 +223,7 @@ pub fn judge(output: Str, seed: Int, seats: [Seat; 2], moves: [Move]) -> Outcome
   for turn, move in moves {
     referee.mover = turn % 2
     is_computer = seats[referee.mover].is_computer
-    if not is_computer { referee.expect_position() }
+    if not is_computer { referee.expect_thinking(move) }
     if not referee.expect_move(move) {
       referee.expect_collapse()
       return if is_computer { :computer_cornered } else { :person_toppled }
