@@ -18,5 +18,11 @@ expect_text 'Player 1 won!'
 "$PROGRAM" < /dev/null > out
 expect_text 'unfinished'
 
+# Input that can't be read isn't taken for the end of the input.
+code=0
+"$PROGRAM" < . > out 2>&1 || code=$?
+[ "$code" -eq 2 ] || { echo "expected exit code 2, but got $code"; exit 1; }
+expect_text 'standard input'
+
 "$PROGRAM" --help > out
 expect_text usage
