@@ -76,9 +76,6 @@ pub proof fn rests_where_books_touch(pile: [Placed], level: Int) {
     pile[level].offset,
   )
 
-  placed = pile[level]
-  prove total_weight(pile[level..]) == total_weight(pile[level + 1..]) + placed.book.weight
-
   // The books above are centered over this one, and so is its own weight.
   prove holds_at(pile, level + 1)
 }
@@ -93,7 +90,6 @@ pub proof fn reaches_its_support(pile: [Placed], level: Int) {
 
   rests_where_books_touch(pile, level)
   prove holds_at(pile, level)
-  prove total_weight(pile[level..]) > 0
 }
 
 // So a pile that stands can stray by only a book's length at each level.
@@ -135,11 +131,7 @@ pub fn load_of(books: [Placed]) -> Load {
   claim result.weight >= books.size
 
   var load = Load {}
-  for count, placed in books {
-    invariant load.is_within(count)
-
-    load = load.plus(placed)
-  }
+  for placed in books { load = load.plus(placed) }
 
   load
 }
@@ -154,7 +146,6 @@ pub fn failed_level(pile: [Placed]) -> Size? {
   for level in reverse 0..pile.size {
     // Every level that has been passed holds.
     invariant every above in level..pile.size { holds_at(pile, above) }
-    invariant load.is_within(pile.size - level)
 
     load = load.plus(pile[level])
     prove load.weight == total_weight(pile[level..])

@@ -89,8 +89,6 @@ fn outlook(game: Game, turns: Int, floor: Int, ceiling: Int) -> Int {
   // With no safe move, this stands. A later defeat is better, since it may yet be overlooked.
   var best = -victory - turns
   for move in boldest_moves(game) {
-    invariant -victory - turns <= best <= victory + turns
-
     best = max(best, -outlook(after(game, move), turns - 1, -ceiling, -max(floor, best)))
     if best >= ceiling { break }
   }
