@@ -52,6 +52,7 @@ type Progress = moved | still_thinking | left
 fn obey(edit game: Game, line: Str, names: Names) -> Progress {
   // Only a move that's played changes the game. A mistake, a refusal or a `try` costs nothing.
   claim if fails or result is not :moved { identical(game, old game) }
+  claim if succeeds and result is :moved { command.parse returned :play(_) }
 
   match command.parse(line) {
     :play(request) => {
