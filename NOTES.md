@@ -8,10 +8,10 @@
 ## Rules that must always hold
 1. The stack stands exactly when, at every level, the center of weight of that book and all above it lies over the support. Nothing is rounded.
 2. A placement that's called safe never falls, and no placement that would stand and is allowed is left out of the safe range.
-3. A collapse names a level that really failed, and whoever caused it loses.
+3. A collapse names the highest level that really failed, and whoever caused it loses.
 4. I score only by setting a new record of overhang, and get just the centimeters that I added.
 5. A move that's refused, or a line that's mistyped, costs me nothing.
-6. The computer plays by my rules, and never topples the stack while it has a safe move.
+6. The computer plays by my rules, sees only the books that I see, and never topples the stack while it has a safe move.
 
 ## Other rules
 - Every game starts with a 10 cm, 400 g book balanced on the edge, so the record starts at +5. Without it, the first player nearly always wins.
@@ -22,5 +22,5 @@
 - Equal scores are a draw.
 - A margin is shown rounded down to 0.1 cm, and as 0 only when it's exactly 0. A collapse gives its distance as an exact fraction.
 - The side view has one column for each centimeter, or a coarser scale if it needs that to fit in 80 columns.
-- The computer weighs 1, 2 or 4 turns, by its skill. Among moves that look equally good, it leaves the fewest safe offsets on top. It never plays at random.
+- The computer weighs 1, 2 or 4 turns, by its skill, and after its own move considers only the two ends of each safe range. Among moves that look equally good, it leaves the fewest safe offsets on top. It never plays at random.
 - Quitting, or the end of the input, leaves the game without a winner and exits with 0. Input that can't be read exits with 2. Nothing is saved.

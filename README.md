@@ -45,15 +45,35 @@ safe range of offsets for each book.
 ## What's proved
 
 - The pile is judged to stand exactly when, at every level, the center of weight is over the support,
-  with nothing rounded. Otherwise the level that's found is the highest one that fails.
-- A safe range holds just the offsets that are allowed and that stand. Such a move is always
-  accepted and never falls. Any other is refused, which changes nothing, or topples the pile and
-  loses.
+  with nothing rounded. In a pile that stands, every book reaches the one below it, or the table.
+- A safe range holds just the offsets that are allowed and that stand, and a player is found to be
+  cornered just when no move is safe.
+- A safe move is always accepted and never falls. Any other is refused if it isn't allowed or the
+  book wouldn't touch what's below it. Otherwise it topples the pile and loses, and the level that
+  the game records is the highest one that fails.
+- A refused move changes nothing, and nor does any line that isn't read as a move.
 - A safe move on top scores what it adds to the record, and a slip scores nothing and uses up one
-  slip. The record is the pile's overhang, and if the turns run out, the higher score wins.
-- The computer chooses an allowed move, and a safe one whenever there is one.
+  slip. The record is the pile's overhang.
+- The players start with no points and two slips, and take turns. After a safe move, the next book
+  takes the drafted one's place, and the rest of the cart stays as it was. Unless the pile falls, the
+  game ends after just 12 turns, and the higher score wins.
+- Each margin is worked out as an exact fraction. Its tenths are rounded down, and splitting a
+  distance into whole centimeters and a fraction loses nothing.
+- The computer always comes to a move, and the game accepts it, even if the computer is cornered.
+  It's a safe move whenever there is one, and doesn't depend on any book after the next three.
+- The program never panics: no sum overflows, and no index is out of range.
 
-The proofs are about the game's numbers, and don't rule out a crash of the program. Reading commands,
-all that's printed (the ranges, the side view and the collapse's message), dealing and refilling the
-cart, which unsafe moves are refused, and how well the computer plays are only tested. One test plays
-whole games, and tries every printed range at its ends and just beyond them.
+The proofs are about the game's numbers, for piles of up to 13 books, and no game is able to build a
+taller one. They take the claims of Stet's own libraries as given. They don't rule out running out of
+memory, as on an endless line of input, or being unable to print.
+
+## What's only tested
+
+- **All that's printed,** from the numbers to the text and the picture. A referee with its own
+  arithmetic (src/referee.tests and src/physics.tests) checks each line of whole games against every
+  rival, from either seat, including games in which the computer is cornered. The side view, and a
+  collapse's level, side and distance, are also checked on generated piles. Another test tries every
+  printed range at its ends and just beyond them.
+- **Reading commands and options,** which reason a refusal gives, and the exit codes.
+- **The deal:** which books come, and how their lengths grow.
+- **How well the computer plays,** how far it looks ahead, and how it breaks ties.
