@@ -61,6 +61,20 @@ test "a wide pile is drawn at a coarser scale" {
     """
 }
 
+test "a center that's exactly on its support's back end is drawn over the support" {
+  expect side_view([at(5, 10, 4), at(-1, 8, 7)])[2..4].join("\n") == """
+        2  700 g     -1     0  10.0  [###o##]
+        1  400 g     +5  96.8   3.1      [o=======]
+    """
+}
+
+test "at a coarser scale, a center that's just past its support is drawn past it" {
+  expect side_view([at(-9, 40, 9), at(11, 39, 1)], failed: 1)[2..4].join("\n") == """
+     -> 2  100 g    +11  40.5  OVER             [---------o--------]
+        1  900 g     -9  73.0  26.9  [##########o########]
+    """
+}
+
 test "any pile is drawn within the picture's width" (pile: List<Placed>) {
   frame = frame_for(pile)
   for level, placed in pile {
