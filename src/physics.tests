@@ -4,10 +4,16 @@ import ./balance { Placed }
 
 data Fraction { above: Int, below: Int }
 
+// The back and the front of what this level rests on.
+fn support_ends(pile: [Placed], level: Int) -> (Int, Int) {
+  if level == 0 { return (-100, 0) }
+  below = pile[level - 1]
+  (below.offset - below.book.length, below.offset)
+}
+
 // How far the center of weight of this level and all above it is inside each end of its support.
 fn room(pile: [Placed], level: Int) -> (Fraction, Fraction) {
-  front = if level == 0 { 0 } else { pile[level - 1].offset }
-  back = if level == 0 { -100 } else { front - pile[level - 1].book.length }
+  (back, front) = support_ends(pile, level)
 
   // Half of each book's weight is taken to hang from each of its ends.
   var from_back = 0, from_front = 0, halves = 0
@@ -86,8 +92,13 @@ pub fn expect_side_view(lines: [Text], pile: [Placed]) {
 
     // The o is in a column that the center is in, or at the side of.
     center = row.find('o') else panic("there's no center")
-    to_center = (if level == 0 { 0 } else { pile[level - 1].offset }) * front.below - front.above
+    (back_end, front_end) = support_ends(pile, level)
+    to_center = front_end * front.below - front.above
     expect 0 <= to_center - (center - edge) * scale * front.below <= scale * front.below
+
+    // A player who goes by the picture alone comes to the right verdict on each level.
+    looks_held = (center - edge) * scale < front_end and (center - edge + 1) * scale > back_end
+    expect looks_held == (back.above >= 0 and front.above >= 0)
 
     for column in numbers_width..80 {
       start = (column - edge) * scale
