@@ -90,15 +90,18 @@ pub fn expect_side_view(lines: [Text], pile: [Placed]) {
       == "{arrow}{level + 1} {placed.book.weight}00 g {with_sign(placed.offset)} "
         + "{margin_text(back)} {margin_text(front)}"
 
-    // The o is in a column that the center is in, or at the side of.
+    // A player who goes by the picture alone comes to the right verdict on each level.
     center = row.find('o') else panic("there's no center")
     (back_end, front_end) = support_ends(pile, level)
-    to_center = front_end * front.below - front.above
-    expect 0 <= to_center - (center - edge) * scale * front.below <= scale * front.below
-
-    // A player who goes by the picture alone comes to the right verdict on each level.
-    looks_held = (center - edge) * scale < front_end and (center - edge + 1) * scale > back_end
+    behind = (center - edge) * scale
+    looks_held = behind < front_end and behind + scale > back_end
     expect looks_held == (back.above >= 0 and front.above >= 0)
+
+    // The o is in a column that the center is in, or at the side of. If the center has left its
+    // support by less than the rest of a column, the o is in the next one instead.
+    low = if front.above < 0 and behind - scale < front_end { front_end } else { behind }
+    high = if back.above < 0 and behind + 2 * scale > back_end { back_end } else { behind + scale }
+    expect low * front.below <= front_end * front.below - front.above <= high * front.below
 
     for column in numbers_width..80 {
       start = (column - edge) * scale

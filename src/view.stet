@@ -1,6 +1,6 @@
 // Draws the pile from the side. Players count levels from 1, where the code counts from 0.
 import ./books { Weight }
-import ./balance { Load, Placed, holds_at, max_books, total_moment, total_weight }
+import ./balance { Placed, Span, holds_at, max_books, total_moment, total_weight }
 import ./game { Collapse }
 
 // An exact number of centimeters.
@@ -106,22 +106,41 @@ fn frame_for(pile: [Placed]) -> Frame {
   var scale = 1
   loop {
     left = min(back.floor_div(scale) - 1, -8)
-    right = max(front.ceil_div(scale), 1).round_up(5)
+
+    // At a coarse scale, a center may be drawn in the column after the last book's.
+    right = max((front + scale - 1).ceil_div(scale), 1).round_up(5)
     if right - left <= picture_width { return Frame { scale, left, right } }
     scale += 1
   }
 }
 
-fn draw_book(placed: Placed, load: Load, frame: Frame) -> Text {
-  proved require load.weight > 0 and load.is_within(max_books)
+// The columns that any of the span is in, from the first up to the one after the last.
+fn Frame.columns_of(self, span: Span) -> (Int, Int) {
+  (span.back.floor_div(@scale), span.front.ceil_div(@scale))
+}
 
-  back = placed.span().back.floor_div(frame.scale)
-  front = placed.offset.ceil_div(frame.scale)
+// Where to draw the center of weight of this level and all above it. A center that's between two
+// columns goes in the one behind. But rounding mustn't change the verdict, so near an end of the
+// support, it goes in the nearest column that's on the same side of that end as it is.
+fn center_column(pile: [Placed], level: Size, frame: Frame) -> Int {
+  require level < pile.size
+  proved require pile.size <= max_books
 
-  // A center that's between two columns is drawn in the one behind, unless that's off the book.
-  column_moment = 2 * load.weight * frame.scale
-  is_at_back_end = load.moment == back * column_moment
-  center = if is_at_back_end { back } else { load.moment.ceil_div(column_moment) - 1 }
+  load = balance.load_of(pile[level..])
+  column = load.moment.ceil_div(2 * load.weight * frame.scale) - 1
+  (first, end) = frame.columns_of(balance.support(pile, level))
+  Margins { back, front } = margins(pile, level)
+  if front.numerator < 0 { return max(column, end) }
+  if back.numerator < 0 { min(column, first - 1) } else { max(column, first) }
+}
+
+fn draw_book(pile: [Placed], level: Size, frame: Frame) -> Text {
+  require level < pile.size
+  proved require pile.size <= max_books
+
+  placed = pile[level]
+  (back, front) = frame.columns_of(placed.span())
+  center = center_column(pile, level, frame)
 
   var row = ""
   for column in frame.left..max(front, center + 1) {
@@ -160,7 +179,6 @@ pub fn side_view(pile: [Placed], failed: Size? = none) -> List<Text> {
   ]
   for level in reverse 0..pile.size {
     placed = pile[level]
-    load = balance.load_of(pile[level..])
     Margins { back, front } = margins(pile, level)
     numbers = columns(
       if failed == level { "-> {level + 1}" } else { "{level + 1}" },
@@ -169,7 +187,7 @@ pub fn side_view(pile: [Placed], failed: Size? = none) -> List<Text> {
       back.as_margin(),
       front.as_margin(),
     )
-    lines.push("{numbers} {draw_book(placed, load, frame)}")
+    lines.push("{numbers} {draw_book(pile, level, frame)}")
   }
 
   lines + draw_table(frame).map(row => "{indent} {row}")

@@ -77,15 +77,17 @@ test "at a coarser scale, a center that's just past its support is drawn past it
 
 test "any pile is drawn within the picture's width" (pile: List<Placed>) {
   frame = frame_for(pile)
-  for level, placed in pile {
-    expect draw_book(placed, balance.load_of(pile[level..]), frame).size <= picture_width
-  }
+  for level in 0..pile.size { expect draw_book(pile, level, frame).size <= picture_width }
 }
 
 fn expect_true_picture(pile: List<Placed>) {
   failed = balance.failed_level(pile)
   physics.expect_side_view(side_view(pile, failed), pile)
   if failed is not none { expect explanation(pile) == physics.explanation(pile) }
+}
+
+test "a center that's drawn beyond every book still fits in the picture" {
+  expect_true_picture([at(-44, 40, 1), at(9, 10, 1), at(10, 1, 1)])
 }
 
 data Step { book: Book, level: u8, choice: u8, excess: Length }
