@@ -75,6 +75,13 @@ test "at a coarser scale, a center that's just past its support is drawn past it
     """
 }
 
+test "a book that hangs off the back of the table is drawn hanging off it" {
+  expect side_view([at(-99, 8, 7)], failed: 0)[2..4].join("\n") == """
+     -> 1  700 g    -99  OVER 103.0  [o]
+                                       TTTTTTTTTTTTTTTTTTTTTTTTTTTTTTTTTT....:
+    """
+}
+
 test "any pile is drawn within the picture's width" (pile: List<Placed>) {
   frame = frame_for(pile)
   for level in 0..pile.size { expect draw_book(pile, level, frame).size <= picture_width }
