@@ -72,7 +72,7 @@ pub fn explanation(pile: [Placed]) -> Text {
 // The numbers take up this many columns, and the picture has the rest.
 const numbers_width = 32
 
-// Checks the first side view in these lines: each level's numbers, its book and its center.
+// Checks the first side view in these lines: the table, and each level's numbers, book and center.
 pub fn expect_side_view(lines: [Text], pile: [Placed]) {
   heading = lines.find("level weight offset  back front") else panic("there's no side view")
   table_top = lines[heading + pile.size + 1]
@@ -82,6 +82,11 @@ pub fn expect_side_view(lines: [Text], pile: [Placed]) {
   // The picture is measured as a player would, by the table's edge and the ruler's first mark.
   edge = (table_top.find_last('T') else panic("there's no table")) + 1
   scale = (ruler[edge..edge + 5].trim().to_int() else panic("there's no ruler")) / 5
+  for column in numbers_width..table_top.size {
+    start = (column - edge) * scale
+    expect (table_top[column] == 'T') == (start < 0 and start + scale > -100)
+  }
+
   for level, placed in pile {
     row = lines[heading + pile.size - level]
     (back, front) = room(pile, level)
