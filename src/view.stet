@@ -195,7 +195,9 @@ pub fn side_view(pile: [Placed], failed: Size? = none) -> List<Text> {
 
 // The table, with a ruler that runs out from its edge.
 fn draw_table(frame: Frame) -> [Text; 2] {
-  var top = "T".repeat(-frame.left), below = "table ||".pad_start(-frame.left)
+  (back, _) = frame.columns_of(balance.support([], 0))
+  var top = "T".repeat(-max(back, frame.left)).pad_start(-frame.left)
+  var below = "table ||".pad_start(-frame.left)
   for mark in 5..=frame.right by 5 {
     top.add("....:")
     below.add("{mark * frame.scale}".pad_start(5))
