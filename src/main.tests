@@ -72,6 +72,23 @@ test "a mistake gets one line, and the same player is asked again" with scenario
   })
 }
 
+test "a line of over 4,096 bytes is one mistake, and no part of it is played" with scenarios {
+  size = each(4097, 4098, 8192, 8193, 200_000)
+  ending = each("\n", "\r\n")
+  line = each("a 4".pad_end(size - ending.size), "a 4".pad_start(size - ending.size))
+  with_tool(() => {
+    expect output_of(two_players, "{line}{ending}b 6\n")
+      == output_of(two_players, "a\nb 6\n")
+        .replace(command.Mistake.unknown.message, "That line is too long.")
+  })
+}
+
+test "a line of 4,096 bytes, with its newline, is played" with scenarios {
+  with_tool(() => {
+    expect output_of(two_players, "b 6\n".pad_start(4096)) == output_of(two_players, "b 6\n")
+  })
+}
+
 test "each line is answered before the next is read" with scenarios {
   with_tool(() => {
     process = start_command(two_players)
