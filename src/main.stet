@@ -8,6 +8,11 @@ import ./game { Game, Move, Player, Refusal }
 import ./rival { Skill }
 import ./screen { Names }
 
+// However long a line is, the input's buffer never has to hold more than a few kilobytes of it.
+claim never uses Stdin except [io.stdin, io.Reader.read_line, io.Reader.fill]
+claim before io.Reader.read_line(_, limit) { limit <= 8192 }
+claim before io.Reader.fill(_, count) { count <= 8192 }
+
 // A duel of stacking books over a table's edge. Type "help" in the game for the rules.
 data Options {
   rival: Rival = :normal,  // how well the computer plays, or another person
