@@ -62,10 +62,11 @@ safe range of offsets for each book.
 - The computer always comes to a move, and the game accepts it, even if the computer is cornered.
   It's a safe move whenever there is one, and doesn't depend on any book after the next three.
 - The program never panics: no sum overflows, and no index is out of range.
+- The program never asks for more than 8 KB of input at once, however long a line is.
 
 The proofs are about the game's numbers, for piles of up to 13 books, and no game is able to build a
 taller one. They take the claims of Stet's own libraries as given. They don't rule out running out of
-memory, as on an endless line of input, or being unable to print.
+memory, or being unable to print.
 
 ## What's only tested
 
@@ -74,6 +75,7 @@ memory, as on an endless line of input, or being unable to print.
   rival, from either seat, including games in which the computer is cornered. The side view, and a
   collapse's level, side and distance, are also checked on generated piles. Another test tries every
   printed range at its ends and just beyond them.
-- **Reading commands and options,** which reason a refusal gives, and the exit codes.
+- **Reading commands and options,** dropping a line that's too long, which reason a refusal gives,
+  and the exit codes.
 - **The deal:** which books come, and how their lengths grow.
 - **How well the computer plays,** how far it looks ahead, and how it breaks ties.

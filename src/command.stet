@@ -14,6 +14,7 @@ pub table Mistake | message: Str {
   bad_level       | "A level is one of the numbers at the left of the side view."
   bad_offset      | "An offset is a whole number of centimeters from the table's edge, such as 6 or -2."
   far_offset      | "That's nowhere near the pile."
+  too_long        | "That line is too long."
 }
 
 // Fails with a Mistake.

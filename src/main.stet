@@ -74,6 +74,26 @@ fn obey(edit game: Game, line: Str, names: Names) -> Progress {
   :still_thinking
 }
 
+// This counts the line's ending. A real command has about 20 bytes.
+const max_line_bytes = 4096
+
+fn skip_line(edit input: io.Reader) {
+  while input.fill(1) > 0 {
+    if input.buffered().find('\n') is some(end) { return input.skip(end + 1) }
+    input.skip(input.buffered().size)
+  }
+}
+
+// Returns none at the end of the input. A line that's too long is dropped whole, as a Mistake.
+fn read_line(edit input: io.Reader) -> Text? {
+  line = input.read_line(max_line_bytes) catch io.Error { reason: :too_large, .. } {
+    skip_line(edit input)
+    fail command.Mistake.too_long
+  }
+
+  (try line).utf8_lossy()
+}
+
 // Reads lines until one is a move. Returns false if the player quits, or the input ends.
 fn take_turn(edit game: Game, edit input: io.Reader, names: Names) -> Bool {
   // However many lines come first, each one finds the game as it was when the turn began.
@@ -83,11 +103,14 @@ fn take_turn(edit game: Game, edit input: io.Reader, names: Names) -> Bool {
   print_lines(screen.position(game, names))
   loop {
     Console.print(screen.prompt(game, names))
-    line = input.read_line() else return false
-    progress = obey(edit game, line.utf8_lossy(), names) catch e {
+    progress = {
+      line = read_line(edit input) else return false
+      obey(edit game, line, names)
+    } catch e {
       Console.print(match e {
         command.Mistake(mistake) => mistake.message
         Refusal(refusal) => screen.refusal_message(refusal)
+        io.Error(unreadable) => fail unreadable
       })
 
       continue

@@ -12,8 +12,14 @@ expect_text() {
   head -c 10000000 /dev/zero | tr '\0' x
   printf '\nb 6\r\nc 6'
 } | "$PROGRAM" --seed 1 --rival human > out
+expect_text 'That line is too long.'
 expect_text 'Level 1 fails'
 expect_text 'Player 1 won!'
+
+# A line of 200 MB that the input ends in the middle of.
+head -c 200000000 /dev/zero | "$PROGRAM" > out
+expect_text 'That line is too long.'
+expect_text 'unfinished'
 
 "$PROGRAM" < /dev/null > out
 expect_text 'unfinished'
