@@ -76,6 +76,8 @@ pub fn Game.new(cart: [Volume; 3], take waiting: List<Volume>) -> Game {
 
 pub fn Game.dealt(seed: Int) -> Game {
   claim result.ending is none and result.turns_left() == 12
+  claim result.pile == [ledger] and result.mover is :first
+  claim result.first == Standing { points: 0, slips_left: 2 } and result.second == result.first
 
   volumes = books.deal(seed, turns + 2)
   Game.new([volumes[0], volumes[1], volumes[2]], copy volumes[3..])
