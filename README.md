@@ -52,6 +52,8 @@ safe range of offsets for each book.
   book wouldn't touch what's below it. Otherwise it topples the pile and loses, and the level that
   the game records is the highest one that fails.
 - A refused move changes nothing, and nor does any line that isn't read as a move.
+- The move that's played or tried is the one that was read from the line, and only the rules can
+  refuse it.
 - A safe move on top scores what it adds to the record, and a slip scores nothing and uses up one
   slip. The record is the pile's overhang.
 - The players start with no points and two slips, and take turns. After a safe move, the next book

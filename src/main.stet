@@ -3,7 +3,7 @@ must not panic
 
 import cli
 import io
-import ./command
+import ./command { Command, Request }
 import ./game { Game, Move, Player, Refusal }
 import ./rival { Skill }
 import ./screen { Names }
@@ -54,10 +54,36 @@ fn play_move(edit game: Game, move: Move, names: Names) {
 
 type Progress = moved | still_thinking | left
 
+spec fn asks_for(typed: Command, move: Move, game: Game) -> Bool {
+  match typed {
+    :play(request) | :preview(request) => {
+      level = request.level else game.pile.size
+      move == Move { slot: request.slot, level, offset: request.offset }
+    }
+    else => false
+  }
+}
+
 fn obey(edit game: Game, line: Str, names: Names) -> Progress {
   // Only a move that's played changes the game. A mistake, a refusal or a `try` costs nothing.
   claim if fails or result is not :moved { identical(game, old game) }
-  claim if succeeds and result is :moved { command.parse returned :play(_) }
+  claim if succeeds { (result is :moved) == (command.parse returned :play(_)) }
+
+  // The move that's played or tried is the one that was read, in the game as it stands.
+  claim before Game.play(current, move) {
+    identical(current, old game)
+      and last command.parse(line) returned typed
+      and asks_for(typed, move, current)
+  }
+
+  // The rules have the last word on it.
+  claim if succeeds and result is :moved {
+    any Game.play(played, _) returned _ { identical(game, played) }
+  }
+
+  claim if fails {
+    command.parse failed _ or Request.in_game failed _ or Game.play failed _
+  }
 
   match command.parse(line) {
     :play(request) => {
