@@ -22,6 +22,7 @@
 - Equal scores are a draw.
 - A margin is shown rounded down to 0.1 cm, and as 0 only when it's exactly 0. A collapse gives its distance as an exact fraction.
 - The side view has one column for each centimeter, or a coarser scale if it needs that to fit in 80 columns. At any scale, an `o` is drawn over its support just when that level holds, even if that takes it one column from its true place.
+- A book is drawn as light up to 300 g, middling up to 600 g, and heavy above that.
 - The computer weighs 1, 2 or 4 turns, by its skill, and after its own move considers only the two ends of each safe range. Among moves that look equally good, it leaves the fewest safe offsets on top. It never plays at random.
 - A line of more than 4,096 bytes, counting its ending, is one mistake, and no part of it is played.
 - Quitting, or the end of the input, leaves the game without a winner and exits with 0. Input that can't be read exits with 2. Nothing is saved.

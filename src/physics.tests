@@ -69,6 +69,13 @@ pub fn explanation(pile: [Placed]) -> Text {
     + "{distance_text(-margin.above, margin.below)} cm past the {side} edge of {support}."
 }
 
+// What a book looks like in the column that starts here.
+fn book_mark(placed: Placed, start: Int, scale: Int) -> u8 {
+  if start <= placed.offset - placed.book.length { return '[' }
+  if start + scale >= placed.offset { return ']' }
+  "---===###"[placed.book.weight - 1]
+}
+
 // The numbers take up this many columns, and the picture has the rest.
 const numbers_width = 32
 
@@ -113,6 +120,7 @@ pub fn expect_side_view(lines: [Text], pile: [Placed]) {
       is_on_book = start < placed.offset and start + scale > placed.offset - placed.book.length
       is_drawn = column < row.size and row[column] != ' '
       expect is_drawn == (is_on_book or column == center)
+      if is_on_book and column != center { expect row[column] == book_mark(placed, start, scale) }
     }
   }
 }
