@@ -4,6 +4,8 @@
 - Does a center of weight that's exactly on the end of its support lie "over" it? Here it does, so a margin of 0 stands.
 - Does a slipped book score? The brief says that a slip *spends* the turn, so here it never does, and it may not stick out past the record.
 - Is the computer a referee or a rival? Here it's both: it shows each player's safe ranges, and as a rival it tries to leave narrow ones.
+- Should the computer give up points to leave narrow ranges? Here it doesn't: narrowness only breaks ties. It leaves about 12 safe offsets on top, where its average safe move would leave 16, and its narrowest 8.
+- Should a slip that doesn't reach the books above it be refused? Here it's played and loses, as `slip A 1 -20` does on the first turn. Only a book that misses what's *below* it is taken for a typing mistake.
 
 ## Rules that must always hold
 1. The stack stands exactly when, at every level, the center of weight of that book and all above it lies over the support. Nothing is rounded.
@@ -25,4 +27,4 @@
 - A book is drawn as light up to 300 g, middling up to 600 g, and heavy above that.
 - The computer weighs 1, 2 or 4 turns, by its skill, and after its own move considers only the two ends of each safe range. Among moves that look equally good, it leaves the fewest safe offsets on top. It never plays at random.
 - A line of more than 4,096 bytes, counting its ending, is one mistake, and no part of it is played.
-- Quitting, or the end of the input, leaves the game without a winner and exits with 0. Input that can't be read exits with 2. Nothing is saved.
+- Quitting, or the end of the input, leaves the game without a winner and exits with 0. Input that can't be read exits with 2. If output can't be written, the game carries on, and then says so and exits with 101, but a closed pipe ends it at once with 141. Nothing is saved.

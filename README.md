@@ -79,5 +79,6 @@ memory, or being unable to print.
   printed range at its ends and just beyond them.
 - **Reading commands and options,** dropping a line that's too long, which reason a refusal gives,
   and the exit codes.
+- **Who's asked to move:** that the computer takes just its own turns, and plays the move it chose.
 - **The deal:** which books come, and how their lengths grow.
 - **How well the computer plays,** how far it looks ahead, and how it breaks ties.
