@@ -66,30 +66,52 @@ pub spec fn is_highest_failure(pile: [Placed], failed: Int) -> Bool {
     and every level in failed + 1..pile.size { holds_at(pile, level) }
 }
 
+// The book has some of its length between these ends. Ends that only meet share none.
+pub spec fn shares_length(placed: Placed, back: Int, front: Int) -> Bool {
+  max(placed.offset - placed.book.length, back) < min(placed.offset, front)
+}
+
+pub spec fn touches_at(pile: [Placed], level: Int) -> Bool {
+  if level < 0 or level >= pile.size { return false }
+  if level == 0 { return shares_length(pile[0], -table_depth, 0) }
+  below = pile[level - 1]
+  shares_length(pile[level], below.offset - below.book.length, below.offset)
+}
+
+// No book floats: each one shares some length with the book below it, or with the table.
+pub spec fn is_one_piece(pile: [Placed]) -> Bool {
+  every level in 0..pile.size { touches_at(pile, level) }
+}
+
 // The rule only looks at the support's ends. That can't leave a load hanging in the air beside its
-// own bottom book: its center is over that book too, and so over where the two touch.
+// own bottom book: its center is strictly inside that book too, and so over where the two touch.
 pub proof fn rests_where_books_touch(pile: [Placed], level: Int) {
   require stands(pile), 0 <= level < pile.size
-  claim is_centered_over(
-    pile[level..],
-    pile[level].offset - pile[level].book.length,
-    pile[level].offset,
-  )
 
-  // The books above are centered over this one, and so is its own weight.
+  spec front = pile[level].offset
+  spec back = front - pile[level].book.length
+  spec weight = total_weight(pile[level..])
+  claim 2 * back * weight < total_moment(pile[level..]) < 2 * front * weight
+
+  // The books above are centered over this one, and its own weight is at its middle.
   prove holds_at(pile, level + 1)
 }
 
-// No book floats: each one reaches the book below it, or the table.
 pub proof fn reaches_its_support(pile: [Placed], level: Int) {
   require stands(pile), 0 <= level < pile.size
-
-  spec front = if level == 0 { 0 } else { pile[level - 1].offset }
-  spec back = front - if level == 0 { table_depth } else { pile[level - 1].book.length }
-  claim pile[level].offset >= back and pile[level].offset - pile[level].book.length <= front
+  claim touches_at(pile, level)
 
   rests_where_books_touch(pile, level)
   prove holds_at(pile, level)
+}
+
+pub proof fn stands_in_one_piece(pile: [Placed]) {
+  require stands(pile)
+  claim is_one_piece(pile)
+
+  prove every level in 0..pile.size { touches_at(pile, level) } by {
+    reaches_its_support(pile, level)
+  }
 }
 
 // So a pile that stands can stray by only a book's length at each level.

@@ -1,6 +1,6 @@
 // The rules of the duel: whose turn it is, which moves are allowed, and what they score.
 import ./books { Book, Volume }
-import ./balance { Offset, Placed, is_highest_failure, stands }
+import ./balance { Offset, Placed, is_highest_failure, is_one_piece, shares_length, stands }
 import ./safe { Range, with_book }
 
 pub const turns = 12
@@ -63,6 +63,8 @@ pub type Game {
   claim if @ending is some(:collapse(collapse)) {
     is_highest_failure(collapse.pile, collapse.level) and collapse.pile.size == @pile.size + 1
   }
+  // Nobody loses by a book in thin air, or by one that leaves the next book in thin air.
+  claim if @ending is some(:collapse(collapse)) { is_one_piece(collapse.pile) }
 
 // The game lasts one turn more than there are books waiting.
 pub fn Game.new(cart: [Volume; 3], take waiting: List<Volume>) -> Game {
@@ -154,9 +156,26 @@ pub spec fn touches_support(game: Game, move: Move) -> Bool {
   back < below.offset and front > below.offset - below.book.length
 }
 
+// The book shares some of its length with the one that would lie directly on it, if there is one.
+pub spec fn touches_book_above(game: Game, move: Move) -> Bool {
+  above = game.pile.get(move.level) else return true
+  shares_length(game.placed_by(move), above.offset - above.book.length, above.offset)
+}
+
 // The move is played, for better or worse, and not refused.
 pub spec fn is_accepted(game: Game, move: Move) -> Bool {
-  is_safe(game, move) or (is_allowed(game, move) and touches_support(game, move))
+  is_allowed(game, move) and touches_support(game, move) and touches_book_above(game, move)
+}
+
+// Even with a margin of 0, a safe book does more than meet the ends of its neighbors.
+pub proof fn safe_is_accepted(game: Game, move: Move) {
+  claim if is_safe(game, move) { is_accepted(game, move) }
+
+  if is_safe(game, move) {
+    pile = with_book(game.pile, move.level, game.placed_by(move))
+    balance.reaches_its_support(pile, move.level)
+    if move.level < game.pile.size { balance.reaches_its_support(pile, move.level + 1) }
+  }
 }
 
 // The offsets that are called safe, for the mover to put this book at this level.
@@ -233,6 +252,8 @@ pub fn Game.play(edit self, move: Move) {
       and @second == before.second
   }
 
+  proof safe_is_accepted(self, move)
+  proof balance.stands_in_one_piece(@pile)
   if @refusal(move) is some(refusal) { fail refusal }
 
   placed = @placed_by(move)
