@@ -5,22 +5,23 @@
 - Does a slipped book score? The brief says that a slip *spends* the turn, so here it never does, and it may not stick out past the record.
 - Is the computer a referee or a rival? Here it's both: it shows each player's safe ranges, and as a rival it tries to leave narrow ones.
 - Should the computer give up points to leave narrow ranges? Here it doesn't: narrowness only breaks ties. It leaves about 12 safe offsets on top, where its average safe move would leave 16, and its narrowest 8.
-- Should a slip that doesn't reach the books above it be refused? Here it's played and loses, as `slip A 1 -20` does on the first turn. Only a book that misses what's *below* it is taken for a typing mistake.
 
 ## Rules that must always hold
 1. The stack stands exactly when, at every level, the center of weight of that book and all above it lies over the support. Nothing is rounded.
-2. A placement that's called safe never falls, and no placement that would stand and is allowed is left out of the safe range.
+2. A placement that's called safe is never refused and never falls, and no placement that would stand and is allowed is left out of the safe range.
 3. A collapse names the highest level that really failed, and whoever caused it loses.
 4. I score only by setting a new record of overhang, and get just the centimeters that I added.
 5. A move that's refused, or a line that's mistyped, costs me nothing.
 6. The computer plays by my rules, sees only the books that I see, and never topples the stack while it has a safe move.
+7. A slip that misses the book above it, or what's below it, is never played and costs me nothing.
 
 ## Other rules
 - Every game starts with a 10 cm, 400 g book balanced on the edge, so the record starts at +5. Without it, the first player nearly always wins.
 - Books weigh 100 to 900 g, evenly spread, and get longer as the game goes on, from about 8 cm to about 34. The players and the computer can see the next three.
 - The table is 100 cm deep.
 - A slip lifts the books above it straight up. Only the pile that results is judged.
-- An unsafe move is played without a warning, unless the book wouldn't touch what's below it. That's taken for a typing mistake, and refused.
+- An unsafe move is played without a warning, unless the book would share none of its length with what's below it, or with the book that would lie directly on it. That's taken for a typing mistake, and refused, by `try` too. Ends that only meet share no length, and books higher in the pile don't count.
+- Any other reason to refuse a slip is given first, so a book that misses both below and above "wouldn't rest on anything".
 - Equal scores are a draw.
 - A margin is shown rounded down to 0.1 cm, and as 0 only when it's exactly 0. A collapse gives its distance as an exact fraction.
 - The side view has one column for each centimeter, or a coarser scale if it needs that to fit in 80 columns. At any scale, an `o` is drawn over its support just when that level holds, even if that takes it one column from its true place.

@@ -39,18 +39,23 @@ safe range of offsets for each book.
 
 - A book on top that beats the record scores a point for each centimeter that it adds.
 - Each player has two slips. A slip scores nothing, and can't stick out past the record.
+- A book that would miss what's below it, or the book directly above it, is refused at no cost.
 - The higher score wins, but whoever topples the pile loses. You can't pass, so a rival who leaves
   you no safe move has won.
 
 ## What's proved
 
 - The pile is judged to stand exactly when, at every level, the center of weight is over the support,
-  with nothing rounded. In a pile that stands, every book reaches the one below it, or the table.
+  with nothing rounded. In a pile that stands, every book shares some of its length with the one
+  below it, or the table.
 - A safe range holds just the offsets that are allowed and that stand, and a player is found to be
   cornered just when no move is safe.
-- A safe move is always accepted and never falls. Any other is refused if it isn't allowed or the
-  book wouldn't touch what's below it. Otherwise it topples the pile and loses, and the level that
-  the game records is the highest one that fails.
+- A safe move is always accepted and never falls. A move is refused just when it isn't allowed, or
+  the book would share no length with what's below it or with the book directly above it. Any other
+  unsafe move topples the pile and loses, and the level that the game records is the highest one
+  that fails.
+- No game is lost with a book in thin air: in a pile that falls, too, every book shares some of its
+  length with what's below it.
 - A refused move changes nothing, and nor does any line that isn't read as a move.
 - The move that's played or tried is the one that was read from the line, and only the rules can
   refuse it.

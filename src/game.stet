@@ -31,7 +31,13 @@ pub table Slot | letter: Str {
 // The drafted book becomes this level of the pile. Any level but a new top one is a slip.
 pub data Move { slot: Slot, level: Size, offset: Offset }
 
-pub type Refusal = game_over | no_such_level | no_slips_left | past_record | misses_support
+pub type Refusal =
+  | game_over
+  | no_such_level
+  | no_slips_left
+  | past_record
+  | misses_support
+  | misses_book_above
 
 // The pile as it was when it fell, and the level that gave way.
 pub data Collapse { pile: List<Placed>, level: Size }
@@ -194,12 +200,17 @@ pub fn Game.safe_offsets(self, slot: Slot, level: Size) -> Range {
 }
 
 fn Game.refusal(self, move: Move) -> Refusal? {
-  claim (result is none) == is_allowed(self, move)
+  claim (result is none) == is_accepted(self, move)
 
   if @ending is not none { return :game_over }
   if move.level > @pile.size { return :no_such_level }
   if move.level < @lowest_level() { return :no_slips_left }
   if @is_slip(move) and move.offset > @record { return :past_record }
+
+  // A book that misses a neighbor is surely a typing mistake, and shouldn't lose the game.
+  span = @placed_by(move).span()
+  if not span.overlaps(balance.support(@pile, move.level)) { return :misses_support }
+  if @is_slip(move) and not span.overlaps(@pile[move.level].span()) { return :misses_book_above }
   none
 }
 
@@ -256,15 +267,9 @@ pub fn Game.play(edit self, move: Move) {
   proof balance.stands_in_one_piece(@pile)
   if @refusal(move) is some(refusal) { fail refusal }
 
-  placed = @placed_by(move)
   var pile = copy @pile
-  pile.insert(move.level, placed)
+  pile.insert(move.level, @placed_by(move))
   if balance.failed_level(pile) is some(level) {
-    // A book in thin air is surely a typing mistake, and shouldn't lose the game.
-    if not placed.span().overlaps(balance.support(@pile, move.level)) {
-      fail Refusal.misses_support
-    }
-
     @ending = :collapse(Collapse { pile, level })
     return
   }

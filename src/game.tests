@@ -88,9 +88,34 @@ test "if a move tips several levels, the collapse names the highest" {
 }
 
 test "an unsafe move is played if the book touches its support by even a centimeter" {
-  (level, touching, missing) = each((1, 24, 25), (1, -4, -5), (0, -99, -100))
+  (touching, missing) = each((24, 25), (-4, -5))
   var game = small_game()
-  expect game.play(Move { slot: :a, level, offset: missing }) fails :misses_support
-  game.play(Move { slot: :a, level, offset: touching })
+  expect game.put(:a, missing) fails :misses_support
+  game.put(:a, touching)
   expect game.has_collapsed()
+}
+
+test "a slip on the table's last centimeter has a support, but misses the book above" {
+  var game = small_game()
+  expect game.play(Move { slot: :a, level: 0, offset: -100 }) fails :misses_support
+  expect game.play(Move { slot: :a, level: 0, offset: -99 }) fails :misses_book_above
+  expect game == small_game()
+}
+
+test "an unsafe slip is played if it shares just a centimeter with each of its neighbors" {
+  var game = small_game()
+  game.put(:c, 1)  // Its back end is level with the ledger's, at -5.
+  expect game.play(Move { slot: :a, level: 1, offset: -5 }) fails :misses_support
+  game.play(Move { slot: :a, level: 1, offset: -4 })
+  expect game.has_collapsed() and game.winner() == :first
+}
+
+test "a safe slip may share just a centimeter with the book above" {
+  var game = Game.new([heavy, Volume { title: :haiku, length: 6 }, short], [heavy, heavy, heavy])
+  game.put(:b, 2)
+  game.put(:a, 2)  // Its center is on the back end of the light book, at -4.
+  expect game.safe_offsets(:c, 1).low == -3
+  expect game.play(Move { slot: :c, level: 1, offset: -4 }) fails :misses_book_above
+  game.play(Move { slot: :c, level: 1, offset: -3 })
+  expect game.ending is none and game.pile.size == 4
 }

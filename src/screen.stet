@@ -33,11 +33,12 @@ pub const help = """
   """
 
 pub table refusal_message(refusal: Refusal) -> Str {
-  :game_over      => "The game is over."
-  :no_such_level  => "The pile has no such level."
-  :no_slips_left  => "You have no slips left."
-  :past_record    => "A slipped book can't stick out past the record."
-  :misses_support => "That book wouldn't rest on anything."
+  :game_over         => "The game is over."
+  :no_such_level     => "The pile has no such level."
+  :no_slips_left     => "You have no slips left."
+  :past_record       => "A slipped book can't stick out past the record."
+  :misses_support    => "That book wouldn't rest on anything."
+  :misses_book_above => "That book wouldn't reach the book above it."
 }
 
 fn range_text(range: Range) -> Text {
