@@ -1,10 +1,7 @@
 # Notes
 
 ## Open questions
-- Does a center of weight that's exactly on the end of its support lie "over" it? Here it does, so a margin of 0 stands.
-- Does a slipped book score? The brief says that a slip *spends* the turn, so here it never does, and it may not stick out past the record.
-- Is the computer a referee or a rival? Here it's both: it shows each player's safe ranges, and as a rival it tries to leave narrow ones.
-- Should the computer give up points to leave narrow ranges? Here it doesn't: narrowness only breaks ties. It leaves about 12 safe offsets on top, where its average safe move would leave 16, and its narrowest 8.
+None.
 
 ## Rules that must always hold
 1. The stack stands exactly when, at every level, the center of weight of that book and all above it lies over the support. Nothing is rounded.
@@ -16,6 +13,9 @@
 7. A slip that misses the book above it, or what's below it, is never played and costs me nothing.
 
 ## Other rules
+- A center of weight that's exactly on the end of its support stands.
+- A slip never scores, and can't pass the record.
+- The computer is both referee and rival: it shows each player's safe ranges, and plays one side unless two people do.
 - Every game starts with a 10 cm, 400 g book balanced on the edge, so the record starts at +5. Without it, the first player nearly always wins.
 - Books weigh 100 to 900 g, evenly spread, and get longer as the game goes on, from about 8 cm to about 34. The players and the computer can see the next three.
 - The table is 100 cm deep.
@@ -26,6 +26,7 @@
 - A margin is shown rounded down to 0.1 cm, and as 0 only when it's exactly 0. A collapse gives its distance as an exact fraction.
 - The side view has one column for each centimeter, or a coarser scale if it needs that to fit in 80 columns. At any scale, an `o` is drawn over its support just when that level holds, even if that takes it one column from its true place.
 - A book is drawn as light up to 300 g, middling up to 600 g, and heavy above that.
-- The computer weighs 1, 2 or 4 turns, by its skill, and after its own move considers only the two ends of each safe range. Among moves that look equally good, it leaves the fewest safe offsets on top. It never plays at random.
+- The computer weighs 1, 2 or 4 turns, by its skill, and after its own move considers only the two ends of each safe range. It never plays at random.
+- The computer doesn't give up points to leave narrow ranges. Narrowness only breaks ties: among moves that look equally good, it leaves the fewest safe offsets on top.
 - A line of more than 4,096 bytes, counting its ending, is one mistake, and no part of it is played.
 - Quitting, or the end of the input, leaves the game without a winner and exits with 0. Input that can't be read exits with 2. If output can't be written, the game carries on, and then says so and exits with 101, but a closed pipe ends it at once with 141. Nothing is saved.
