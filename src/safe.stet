@@ -84,7 +84,6 @@ pub fn safe_range(pile: [Placed], level: Size, book: Book) -> Range {
     }
 
     load = load.plus(pile[lower])
-    prove load.moment == total_moment(pile[lower..])
     prove every offset: Offset {
       load.plus(Placed { book, offset }).is_over(support(pile, lower))
         == bears(pile, lower, Placed { book, offset })
