@@ -11,6 +11,9 @@ None.
 5. A move that's refused, or a line that's mistyped, costs me nothing.
 6. The computer plays by my rules, sees only the books that I see, and never topples the stack while it has a safe move.
 7. A slip that misses the book above it, or what's below it, is never played and costs me nothing.
+8. After `undo` or `--resume`, the game is exactly what the moves that stand made it: pile, cart, books to come, record, points, slips and whose turn it is.
+9. Saving never harms a file that isn't a saved game, and a save that fails or is cut off leaves the earlier one whole.
+10. No file, however it was edited, gets me a game that the rules don't allow.
 
 ## Other rules
 - A center of weight that's exactly on the end of its support stands.
@@ -29,4 +32,10 @@ None.
 - The computer weighs 1, 2 or 4 turns, by its skill, and after its own move considers only the two ends of each safe range. It never plays at random.
 - The computer doesn't give up points to leave narrow ranges. Narrowness only breaks ties: among moves that look equally good, it leaves the fewest safe offsets on top.
 - A line of more than 4,096 bytes, counting its ending, is one mistake, and no part of it is played.
-- Quitting, or the end of the input, leaves the game without a winner and exits with 0. Input that can't be read exits with 2. If output can't be written, the game carries on, and then says so and exits with 101, but a closed pipe ends it at once with 141. Nothing is saved.
+- Quitting, or the end of the input, exits with 0. It leaves an unfinished game without a winner, and after the last screen it prints nothing more. Input that can't be read exits with 2. If output can't be written, the game carries on, and then says so and exits with 101, but a closed pipe ends it at once with 141. Nothing is saved except by `save`.
+- `undo` takes back the last move that a person made, with any reply by the computer. Each one that works is one take-back, and the last screen counts them if there were any.
+- After the last screen, only `undo`, `moves`, `save`, `look`, `help` and `quit` work. Any other line, even one that's too long, gets "The game is over."
+- `save` replaces a file, of any size, only if its first line is `Books Over the Edge`. An empty file, a pipe or a device isn't a saved game. A folder, a file that can't be read, or a name that isn't UTF-8 gets "Couldn't save the game."
+- `--resume` takes each line only as `save` would write it, apart from its ending. So `b 6`, `B +6`, a blank line and a byte-order mark are all refused. If one of the first five lines is missing, that's the bad line.
+- In a saved game, the computer's moves needn't be the ones that it would choose, but it may topple the pile only when it's cornered.
+- A saved seed or count of take-backs has to fit in a signed 64-bit number. Only an edited file can bring the count to that limit, and there it stays.
