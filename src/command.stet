@@ -5,7 +5,7 @@ import ./game { Game, Move, Slot }
 // A move as it's typed. It has no level if the book goes on top.
 pub data Request { slot: Slot, level: Size? = none, offset: Offset }
 
-pub type Command = play(Request) | preview(Request) | slips | look | help | quit
+pub type Command = play(Request) | preview(Request) | slips | look | moves | help | quit
 
 pub table Mistake | message: Str {
   unknown         | "Type a book and an offset, such as \"A 6\", or \"help\"."
@@ -24,6 +24,7 @@ pub fn parse(line: Str) -> Command {
   match words {
     ["slips"] => :slips
     ["look"] => :look
+    ["moves"] => :moves
     ["help"] | ["?"] => :help
     ["quit"] => :quit
     ["try", ..] => :preview(parse_request(words[1..]))
@@ -72,4 +73,13 @@ pub fn Request.in_game(self, game: Game) -> Move {
 
   if @level is some(level) and level >= game.pile.size { fail Mistake.bad_level }
   Move { slot: @slot, level: @level else game.pile.size, offset: @offset }
+}
+
+// A move in this game, as a player would type it.
+pub fn written(move: Move, game: Game) -> Text {
+  if game.is_slip(move) {
+    "slip {move.slot.letter} {move.level + 1} {move.offset}"
+  } else {
+    "{move.slot.letter} {move.offset}"
+  }
 }

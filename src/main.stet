@@ -4,8 +4,9 @@ must not panic
 import cli
 import io
 import ./command { Command, Request }
-import ./game { Game, Move, Player, Refusal }
-import ./rival { Skill }
+import ./duel { Duel, Rival, Setup }
+import ./game { Game, Move, Refusal }
+import ./rival
 import ./screen { Names }
 
 // However long a line is, the input's buffer never has to hold more than a few kilobytes of it.
@@ -22,22 +23,16 @@ data Options {
 
 Options is cli.Cli { rival as "--rival", seed as "--seed N" }
 
-table Rival | skill: Skill? {
-  easy      | Skill.easy
-  normal    | Skill.normal
-  hard      | Skill.hard
-  human     | none
+fn Options.setup(self) -> Setup {
+  seed = @seed else Random.below(1_000_000)
+  Setup { seed, rival: @rival, seat: if @second { :second } else { :first } }
 }
 
-fn Options.rival_seat(self) -> Player {
-  if @second { :first } else { :second }
-}
-
-fn Options.names(self) -> Names {
-  skill = @rival.skill else return Names { first: "Player 1", second: "Player 2" }
-  match @rival_seat() {
-    :first => Names { first: skill.librarian, second: "You" }
-    :second => Names { first: "You", second: skill.librarian }
+fn names_in(setup: Setup) -> Names {
+  skill = setup.rival.skill else return Names { first: "Player 1", second: "Player 2" }
+  match setup.seat {
+    :first => Names { first: "You", second: skill.librarian }
+    :second => Names { first: skill.librarian, second: "You" }
   }
 }
 
@@ -46,10 +41,10 @@ fn print_lines(lines: [Text]) {
 }
 
 // Fails with a Refusal, and then prints nothing.
-fn play_move(edit game: Game, move: Move, names: Names) {
-  before = copy game
-  game.play(move)
-  Console.print(screen.report(before, move, game, names))
+fn play_move(edit duel: Duel, move: Move, names: Names) {
+  before = copy duel.game
+  duel.play(move)
+  Console.print(screen.report(before, move, duel.game, names))
 }
 
 type Progress = moved | still_thinking | left
@@ -64,21 +59,21 @@ spec fn asks_for(typed: Command, move: Move, game: Game) -> Bool {
   }
 }
 
-fn obey(edit game: Game, line: Str, names: Names) -> Progress {
+fn obey(edit duel: Duel, line: Str, names: Names) -> Progress {
   // Only a move that's played changes the game. A mistake, a refusal or a `try` costs nothing.
-  claim if fails or result is not :moved { identical(game, old game) }
+  claim if fails or result is not :moved { identical(duel, old duel) }
   claim if succeeds { (result is :moved) == (command.parse returned :play(_)) }
 
   // The move that's played or tried is the one that was read, in the game as it stands.
   claim before Game.play(current, move) {
-    identical(current, old game)
+    identical(current, old duel.game)
       and last command.parse(line) returned typed
       and asks_for(typed, move, current)
   }
 
   // The rules have the last word on it.
   claim if succeeds and result is :moved {
-    any Game.play(played, _) returned _ { identical(game, played) }
+    any Game.play(played, _) returned _ { identical(duel.game, played) }
   }
 
   claim if fails {
@@ -87,12 +82,13 @@ fn obey(edit game: Game, line: Str, names: Names) -> Progress {
 
   match command.parse(line) {
     :play(request) => {
-      play_move(edit game, request.in_game(game), names)
+      play_move(edit duel, request.in_game(duel.game), names)
       return :moved
     }
-    :preview(request) => print_lines(screen.preview(game, request.in_game(game)))
-    :slips => print_lines(screen.slip_ranges(game))
-    :look => print_lines(screen.position(game, names))
+    :preview(request) => print_lines(screen.preview(duel.game, request.in_game(duel.game)))
+    :slips => print_lines(screen.slip_ranges(duel.game))
+    :look => print_lines(screen.position(duel.game, names))
+    :moves => print_lines(screen.moves(duel.turns, names))
     :help => Console.print(screen.help)
     :quit => return :left
   }
@@ -121,17 +117,17 @@ fn read_line(edit input: io.Reader) -> Text? {
 }
 
 // Reads lines until one is a move. Returns false if the player quits, or the input ends.
-fn take_turn(edit game: Game, edit input: io.Reader, names: Names) -> Bool {
+fn take_turn(edit duel: Duel, edit input: io.Reader, names: Names) -> Bool {
   // However many lines come first, each one finds the game as it was when the turn began.
-  claim before obey(current, _, _) { identical(current, old game) }
-  claim if fails or not result { identical(game, old game) }
+  claim before obey(current, _, _) { identical(current, old duel) }
+  claim if fails or not result { identical(duel, old duel) }
 
-  print_lines(screen.position(game, names))
+  print_lines(screen.position(duel.game, names))
   loop {
-    Console.print(screen.prompt(game, names))
+    Console.print(screen.prompt(duel.game, names))
     progress = {
       line = read_line(edit input) else return false
-      obey(edit game, line, names)
+      obey(edit duel, line, names)
     } catch e {
       Console.print(match e {
         command.Mistake(mistake) => mistake.message
@@ -147,24 +143,23 @@ fn take_turn(edit game: Game, edit input: io.Reader, names: Names) -> Bool {
 }
 
 fn run(options: Options) {
-  seed = options.seed else Random.below(1_000_000)
-  names = options.names()
-  Console.print("BOOKS OVER THE EDGE (seed {seed})\n")
+  var duel = Duel.new(options.setup()), input = io.stdin()
+  names = names_in(duel.setup)
+  Console.print("BOOKS OVER THE EDGE (seed {duel.setup.seed})\n")
   Console.print(screen.help)
 
-  var game = Game.dealt(seed), input = io.stdin()
-  while game.ending is none {
-    if options.rival.skill is some(skill) and game.mover == options.rival_seat() {
-      play_move(edit game, rival.choose(game, skill), names) catch _ {
+  while duel.game.ending is none {
+    if duel.computer_to_move() is some(skill) {
+      play_move(edit duel, rival.choose(duel.game, skill), names) catch _ {
         panic("the computer's move was refused")
       }
-    } else if not take_turn(edit game, edit input, names) {
+    } else if not take_turn(edit duel, edit input, names) {
       Console.print("The books go back on their shelves, with the game unfinished.")
       return
     }
   }
 
-  print_lines(screen.result(game, names))
+  print_lines(screen.result(duel.game, names))
 }
 
 fn main() -> u8 {

@@ -1,8 +1,9 @@
 // These tests run the real main on a simulated machine.
 import random
 import server/scenarios { becomes_true, run_command, start_command }
-import ./game { Slot }
+import ./game { Player, Slot }
 import ./referee { Outcome, Seat }
+import ./rival { Skill }
 
 // Seed 1 deals A: 8 cm, 700 g; B: 12 cm, 500 g; and C: 10 cm, 600 g.
 const two_players = "--seed 1 --rival human"
@@ -253,6 +254,26 @@ test "trying a move shows what it would do, and changes nothing" with scenarios 
 
     (_, some(first_turn)) = output_of(two_players, "").cut_text("Turn 1 of") else panic("no turn")
     expect output.ends_with(first_turn)
+  })
+}
+
+test "moves lists what each player did, with any points, and costs nothing" with scenarios {
+  (arguments, earlier, list) = each(
+    (two_players, "", "No moves yet.\nPlayer 1 to move:\n"),
+    (
+      two_players,
+      "b +6\nSLIP a 1 2\nA 99\ntry C 5\nc -1\n",
+      "1. Player 1: B 6 (1 point)\n2. Player 2: slip A 1 2\n3. Player 1: C -1\nPlayer 2 to move:\n",
+    ),
+    (
+      "--seed 1 --rival easy --second",
+      "slip C 1 3\n",
+      "1. Pip: B 6 (1 point)\n2. You: slip C 1 3\n3. Pip: B 9 (3 points)\nYou to move:\n",
+    ),
+  )
+  with_tool(() => {
+    expect reply_to(arguments, "moves\nlook\n", earlier)
+      == list + reply_to(arguments, "look\n", earlier)
   })
 }
 

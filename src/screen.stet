@@ -1,6 +1,8 @@
 // Words everything that the players read, apart from the side view.
 import ./books { Volume }
 import ./balance { Offset }
+import ./command
+import ./duel { Turn }
 import ./game { Game, Move, Player, Refusal, Slot, books_in_sight, is_safe, slips_each, turns }
 import ./safe { Range }
 import ./view { grams, signed }
@@ -21,6 +23,7 @@ pub const help = """
     try A 6       see what a move or a slip would do, without making it
     slips         list the safe ranges for slips
     look          show the pile again
+    moves         list the moves so far
     help, quit
 
   A book on top that beats the record scores a point for each centimeter that it
@@ -149,6 +152,20 @@ pub fn report(before: Game, move: Move, after: Game, names: Names) -> Text {
   } else {
     "{placed} A record, for {gain.with_noun("point", "points")}!"
   }
+}
+
+fn outcome(turn: Turn) -> Text {
+  if turn.after.has_collapsed() { return " (toppled)" }
+  gain = turn.after.record - turn.before.record
+  if gain == 0 { "" } else { " ({gain.with_noun("point", "points")})" }
+}
+
+pub fn moves(turns_played: [Turn], names: Names) -> List<Text> {
+  if turns_played.is_empty() { return ["No moves yet."] }
+  turns_played.map(turn => {
+    move = command.written(turn.move, turn.before)
+    "{turn.before.pile.size}. {names.of(turn.before.mover)}: {move}{outcome(turn)}"
+  })
 }
 
 // Shows what a move would do, and what it would leave for the rival. Fails with a Refusal.

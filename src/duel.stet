@@ -1,0 +1,62 @@
+// A game together with how it was set up, and the moves that made it.
+import ./game { Game, Move, Player }
+import ./rival { Skill }
+
+pub table Rival | skill: Skill? {
+  easy          | Skill.easy
+  normal        | Skill.normal
+  hard          | Skill.hard
+  human         | none
+}
+
+// `seat` is the one that the rival doesn't have.
+pub data Setup { seed: Int, rival: Rival, seat: Player }
+
+pub fn Setup.is_computer(self, player: Player) -> Bool {
+  claim result == (@rival != :human and player != @seat)
+
+  @rival.skill is not none and player == @seat.other()
+}
+
+// The game after this move. Fails with a Refusal.
+pub fn played(game: Game, move: Move) -> Game {
+  var next = copy game
+  next.play(move)
+  next
+}
+
+pub data Turn { before: Game, move: Move, after: Game }
+
+pub type Duel {
+  pub readonly setup: Setup,
+  pub readonly turns: List<Turn> = [],
+  pub readonly game: Game,
+}
+  // The game is exactly what the moves that stand made of the deal.
+  claim (if @turns.is_empty() { @game } else { @turns[0].before }) == Game.dealt(@setup.seed)
+  claim every turn in @turns { played(turn.before, turn.move) == turn.after }
+  claim every at in 1..@turns.size { @turns[at].before == @turns[at - 1].after }
+  claim if @turns.last() is some(turn) { @game == turn.after }
+
+pub fn Duel.new(setup: Setup) -> Duel {
+  claim result.setup == setup and result.turns.is_empty()
+
+  Duel { setup, game: Game.dealt(setup.seed) }
+}
+
+// Returns none if it's a person's turn, or the game is over.
+pub fn Duel.computer_to_move(self) -> Skill? {
+  if @game.ending is none and @setup.is_computer(@game.mover) { @setup.rival.skill } else { none }
+}
+
+// Plays the mover's turn, or fails with a Refusal.
+pub fn Duel.play(edit self, move: Move) {
+  claim if fails { identical(self, old self) }
+  claim if succeeds {
+    @setup == old @setup and @turns == old @turns + [Turn { before: old @game, move, after: @game }]
+  }
+
+  after = played(@game, move)
+  @turns.push(Turn { before: @game, move, after })
+  @game = after
+}
