@@ -35,6 +35,7 @@ safe range of offsets for each book.
 | `slip A 1 4` | slip book A in under level 1, at offset +4 |
 | `try B 6`, `try slip A 1 4` | see what a move would do, and what it would leave your rival |
 | `slips` | list the safe ranges for slips |
+| `undo` | take back your last move, with the computer's reply |
 | `moves` | list the moves so far |
 | `look`, `help`, `quit` | see the pile again, read the rules, or stop |
 

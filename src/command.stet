@@ -5,7 +5,7 @@ import ./game { Game, Move, Slot }
 // A move as it's typed. It has no level if the book goes on top.
 pub data Request { slot: Slot, level: Size? = none, offset: Offset }
 
-pub type Command = play(Request) | preview(Request) | slips | look | moves | help | quit
+pub type Command = play(Request) | preview(Request) | slips | look | undo | moves | help | quit
 
 pub table Mistake | message: Str {
   unknown         | "Type a book and an offset, such as \"A 6\", or \"help\"."
@@ -24,6 +24,7 @@ pub fn parse(line: Str) -> Command {
   match words {
     ["slips"] => :slips
     ["look"] => :look
+    ["undo"] => :undo
     ["moves"] => :moves
     ["help"] | ["?"] => :help
     ["quit"] => :quit

@@ -27,10 +27,13 @@ pub fn played(game: Game, move: Move) -> Game {
 
 pub data Turn { before: Game, move: Move, after: Game }
 
+pub type TakeBacks = Int where it >= 0
+
 pub type Duel {
   pub readonly setup: Setup,
   pub readonly turns: List<Turn> = [],
   pub readonly game: Game,
+  pub readonly take_backs: TakeBacks = 0,
 }
   // The game is exactly what the moves that stand made of the deal.
   claim (if @turns.is_empty() { @game } else { @turns[0].before }) == Game.dealt(@setup.seed)
@@ -52,11 +55,37 @@ pub fn Duel.computer_to_move(self) -> Skill? {
 // Plays the mover's turn, or fails with a Refusal.
 pub fn Duel.play(edit self, move: Move) {
   claim if fails { identical(self, old self) }
+  claim @setup == old @setup and @take_backs == old @take_backs
   claim if succeeds {
-    @setup == old @setup and @turns == old @turns + [Turn { before: old @game, move, after: @game }]
+    @turns == old @turns + [Turn { before: old @game, move, after: @game }]
   }
 
   after = played(@game, move)
   @turns.push(Turn { before: @game, move, after })
   @game = after
+}
+
+// Takes back the last move that a person made, with any reply by the computer. Returns those turns,
+// or none if no person has moved.
+pub fn Duel.undo(edit self) -> List<Turn>? {
+  claim (result is none) == every turn in old @turns { @setup.is_computer(turn.before.mover) }
+  claim if result is none { identical(self, old self) }
+  claim @setup == old @setup
+  claim if result is some(undone) {
+    old @turns == @turns + undone
+      and 1 <= undone.size <= 2
+      and @game == undone[0].before
+      and not @setup.is_computer(@game.mover)
+      and every turn in undone[1..] { @setup.is_computer(turn.before.mover) }
+  }
+
+  claim if result is not none { @take_backs == min(old @take_backs + 1, Int.max_value()) }
+
+  last = try @turns.find_last_where(turn => not @setup.is_computer(turn.before.mover))
+  undone = @turns.split_off(last)
+  @game = undone[0].before
+
+  // Only an edited file gets the count this high, and one more couldn't be read back.
+  if @take_backs < Int.max_value() { @take_backs += 1 }
+  undone
 }

@@ -47,7 +47,7 @@ fn play_move(edit duel: Duel, move: Move, names: Names) {
   Console.print(screen.report(before, move, duel.game, names))
 }
 
-type Progress = moved | still_thinking | left
+type Progress = moved | took_back | still_thinking | left
 
 spec fn asks_for(typed: Command, move: Move, game: Game) -> Bool {
   match typed {
@@ -60,8 +60,10 @@ spec fn asks_for(typed: Command, move: Move, game: Game) -> Bool {
 }
 
 fn obey(edit duel: Duel, line: Str, names: Names) -> Progress {
-  // Only a move that's played changes the game. A mistake, a refusal or a `try` costs nothing.
-  claim if fails or result is not :moved { identical(duel, old duel) }
+  // Only a move that's played or taken back changes the game. A mistake, a refusal or a `try` costs
+  // nothing.
+  claim if fails or result is :still_thinking | :left { identical(duel, old duel) }
+  claim if succeeds and result is :took_back { command.parse returned :undo }
   claim if succeeds { (result is :moved) == (command.parse returned :play(_)) }
 
   // The move that's played or tried is the one that was read, in the game as it stands.
@@ -88,6 +90,12 @@ fn obey(edit duel: Duel, line: Str, names: Names) -> Progress {
     :preview(request) => print_lines(screen.preview(duel.game, request.in_game(duel.game)))
     :slips => print_lines(screen.slip_ranges(duel.game))
     :look => print_lines(screen.position(duel.game, names))
+    :undo => if duel.undo() is some(undone) {
+      Console.print(screen.took_back(undone))
+      return :took_back
+    } else {
+      Console.print("There's no move to take back.")
+    }
     :moves => print_lines(screen.moves(duel.turns, names))
     :help => Console.print(screen.help)
     :quit => return :left
@@ -116,7 +124,7 @@ fn read_line(edit input: io.Reader) -> Text? {
   (try line).utf8_lossy()
 }
 
-// Reads lines until one is a move. Returns false if the player quits, or the input ends.
+// Reads lines until one changes the game. Returns false if the player quits, or the input ends.
 fn take_turn(edit duel: Duel, edit input: io.Reader, names: Names) -> Bool {
   // However many lines come first, each one finds the game as it was when the turn began.
   claim before obey(current, _, _) { identical(current, old duel) }
@@ -138,7 +146,7 @@ fn take_turn(edit duel: Duel, edit input: io.Reader, names: Names) -> Bool {
       continue
     }
 
-    if progress is not :still_thinking { return progress is :moved }
+    if progress is not :still_thinking { return progress is not :left }
   }
 }
 
@@ -159,7 +167,7 @@ fn run(options: Options) {
     }
   }
 
-  print_lines(screen.result(duel.game, names))
+  print_lines(screen.result(duel.game, names, duel.take_backs))
 }
 
 fn main() -> u8 {

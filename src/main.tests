@@ -277,6 +277,37 @@ test "moves lists what each player did, with any points, and costs nothing" with
   })
 }
 
+test "undo goes back to just where the person last had to move" with scenarios {
+  (arguments, earlier, move, message) = each(
+    (two_players, "", "B 6", "Took back turn 1."),
+    (two_players, "B 6\n", "slip A 1 2", "Took back turn 2."),
+    ("--seed 1 --rival hard", "", "B 6", "Took back turns 1 and 2."),
+    ("--seed 1 --rival easy --second", "", "slip C 1 3", "Took back turns 2 and 3."),
+    ("--seed 1 --rival easy --second", "slip C 1 3\n", "B 7", "Took back turns 4 and 5."),
+  )
+  rest = "slips\nmoves\n{move}\n"
+  with_tool(() => {
+    expect reply_to(arguments, "undo\n{rest}", "{earlier}{move}\n")
+      == "{message}\n" + reply_to(arguments, "look\n{rest}", earlier)
+  })
+}
+
+test "undo stops when no person's move is left" with scenarios {
+  (arguments, prompt) = each((two_players, "Player 1"), ("--seed 1 --rival easy --second", "You"))
+  earlier = each("", "slip C 1 3\nB 7\nundo\nundo\n")
+  with_tool(() => {
+    expect reply_to(arguments, "undo\nlook\n", earlier)
+      == "There's no move to take back.\n{prompt} to move:\n" + reply_to(arguments, "look\n")
+  })
+}
+
+test "the last screen counts each undo that worked" with scenarios {
+  with_tool(() => {
+    expect output_of(two_players, "undo\nB 6\nslip A 1 2\nundo\nundo\nundo\nB 6\nC 6\n")
+      .contains("Player 2 scored 0.\nTake-backs: 2.\nPlayer 1 won!\n")
+  })
+}
+
 // Reads a printed range, such as "-1 to +4", "+3 only" or "none", from the start of the text.
 fn printed_range(text: Str) -> (Int, Int)? {
   words = text.words().list()

@@ -23,6 +23,7 @@ pub const help = """
     try A 6       see what a move or a slip would do, without making it
     slips         list the safe ranges for slips
     look          show the pile again
+    undo          take back your last move
     moves         list the moves so far
     help, quit
 
@@ -168,6 +169,11 @@ pub fn moves(turns_played: [Turn], names: Names) -> List<Text> {
   })
 }
 
+pub fn took_back(undone: [Turn]) -> Text {
+  numbers = undone.map(turn => "{turn.before.pile.size}").join(" and ")
+  if undone.size == 1 { "Took back turn {numbers}." } else { "Took back turns {numbers}." }
+}
+
 // Shows what a move would do, and what it would leave for the rival. Fails with a Refusal.
 pub fn preview(game: Game, move: Move) -> List<Text> {
   var next = copy game
@@ -186,7 +192,7 @@ pub fn preview(game: Game, move: Move) -> List<Text> {
 }
 
 // The last screen of a game that's over.
-pub fn result(game: Game, names: Names) -> List<Text> {
+pub fn result(game: Game, names: Names, take_backs: Int = 0) -> List<Text> {
   picture = if game.ending is some(:collapse(collapse)) {
     ["", "CRASH! Heads turn all over the reading room.", ""]
       + view.side_view(collapse.pile, collapse.level)
@@ -199,5 +205,7 @@ pub fn result(game: Game, names: Names) -> List<Text> {
 
   verdict = if game.winner() is some(winner) { "{names.of(winner)} won!" } else { "It's a draw." }
   score = "{names.first} scored {game.first.points}. {names.second} scored {game.second.points}."
-  picture + ["Record {signed(game.record)}. {score}", verdict]
+  var lines = picture + ["Record {signed(game.record)}. {score}"]
+  if take_backs > 0 { lines.push("Take-backs: {take_backs}.") }
+  lines + [verdict]
 }
