@@ -44,6 +44,7 @@ safe range of offsets for each book.
 - A book that would miss what's below it, or the book directly above it, is refused at no cost.
 - The higher score wins, but whoever topples the pile loses. You can't pass, so a rival who leaves
   you no safe move has won.
+- After the last screen you can still `undo`, even a collapse. That screen counts your take-backs.
 
 ## What's proved
 

@@ -40,6 +40,14 @@ fn print_lines(lines: [Text]) {
   for line in lines { Console.print(line) }
 }
 
+fn show(duel: Duel, names: Names) {
+  if duel.game.ending is none {
+    print_lines(screen.position(duel.game, names))
+  } else {
+    print_lines(screen.result(duel.game, names, duel.take_backs))
+  }
+}
+
 // Fails with a Refusal, and then prints nothing.
 fn play_move(edit duel: Duel, move: Move, names: Names) {
   before = copy duel.game
@@ -89,7 +97,7 @@ fn obey(edit duel: Duel, line: Str, names: Names) -> Progress {
     }
     :preview(request) => print_lines(screen.preview(duel.game, request.in_game(duel.game)))
     :slips => print_lines(screen.slip_ranges(duel.game))
-    :look => print_lines(screen.position(duel.game, names))
+    :look => show(duel, names)
     :undo => if duel.undo() is some(undone) {
       Console.print(screen.took_back(undone))
       return :took_back
@@ -130,7 +138,7 @@ fn take_turn(edit duel: Duel, edit input: io.Reader, names: Names) -> Bool {
   claim before obey(current, _, _) { identical(current, old duel) }
   claim if fails or not result { identical(duel, old duel) }
 
-  print_lines(screen.position(duel.game, names))
+  show(duel, names)
   loop {
     Console.print(screen.prompt(duel.game, names))
     progress = {
@@ -138,7 +146,7 @@ fn take_turn(edit duel: Duel, edit input: io.Reader, names: Names) -> Bool {
       obey(edit duel, line, names)
     } catch e {
       Console.print(match e {
-        command.Mistake(mistake) => mistake.message
+        command.Mistake(mistake) => screen.mistake_message(mistake, duel.game)
         Refusal(refusal) => screen.refusal_message(refusal)
         io.Error(unreadable) => fail unreadable
       })
@@ -156,18 +164,19 @@ fn run(options: Options) {
   Console.print("BOOKS OVER THE EDGE (seed {duel.setup.seed})\n")
   Console.print(screen.help)
 
-  while duel.game.ending is none {
+  loop {
     if duel.computer_to_move() is some(skill) {
       play_move(edit duel, rival.choose(duel.game, skill), names) catch _ {
         panic("the computer's move was refused")
       }
     } else if not take_turn(edit duel, edit input, names) {
-      Console.print("The books go back on their shelves, with the game unfinished.")
-      return
+      break
     }
   }
 
-  print_lines(screen.result(duel.game, names, duel.take_backs))
+  if duel.game.ending is none {
+    Console.print("The books go back on their shelves, with the game unfinished.")
+  }
 }
 
 fn main() -> u8 {

@@ -8,6 +8,8 @@ import ./rival { Skill }
 // Seed 1 deals A: 8 cm, 700 g; B: 12 cm, 500 g; and C: 10 cm, 600 g.
 const two_players = "--seed 1 --rival human"
 
+const game_over = "Game over. Type undo, moves, save FILE or quit:"
+
 fn with_tool(scene: fn()) { scenarios.run(main, autostart: false, scene) }
 
 fn output_of(arguments: Str, input: Str) -> Text {
@@ -43,7 +45,7 @@ test "the first turn shows the pile, the cart and the safe ranges" with scenario
 
 test "a collapse names its level and ends the game" with scenarios {
   with_tool(() => {
-    output = output_of(two_players, "b 6\nc 6\nlook\n")
+    output = output_of(two_players, "b 6\nc 6\n")
     expect output.contains(
       "Player 1 put \"A Weekend in Pisa\" on top, at +6. A record, for 1 point!"
     )
@@ -53,6 +55,7 @@ test "a collapse names its level and ends the game" with scenarios {
       Player 2 toppled the pile.
       Record +6. Player 1 scored 1. Player 2 scored 0.
       Player 1 won!
+      {game_over}
 
       """)
   })
@@ -101,6 +104,7 @@ test "a slip that just meets the back of the book above is refused, and 1 cm on 
       Player 1 toppled the pile.
       Record +5. Player 1 scored 0. Player 2 scored 0.
       Player 2 won!
+      {game_over}
 
       """)
     expect reply_to(two_players, "slip A 1 -5\nslip A 1 -4\n")
@@ -119,6 +123,7 @@ test "a slip that just meets the front of the book above is refused, even under 
       Player 1 toppled the pile.
       Record +10. Player 1 scored 0. Player 2 scored 5.
       Player 2 won!
+      {game_over}
 
       """)
     expect reply_to(arguments, "try slip A 2 10\nslip A 2 10\nslip A 2 9\n", earlier)
@@ -305,6 +310,60 @@ test "the last screen counts each undo that worked" with scenarios {
   with_tool(() => {
     expect output_of(two_players, "undo\nB 6\nslip A 1 2\nundo\nundo\nundo\nB 6\nC 6\n")
       .contains("Player 2 scored 0.\nTake-backs: 2.\nPlayer 1 won!\n")
+  })
+}
+
+const collapse = "B 6\nC 6\n"
+
+// With seed 9, this is a draw against Miss Dewey.
+const full_game = "B 6\nB 9\nB 10\nB 11\nA 7\nslip A 1 11\n"
+
+test "after the last screen, any other line is told that the game is over" with scenarios {
+  (arguments, earlier) = each((two_players, collapse), ("--seed 9", full_game))
+  lines: List<Text> = [
+    "A 4",
+    "slip A 1 0",
+    "slip A 99 0",
+    "try A 4",
+    "slips",
+    "",
+    "D 1",
+    "undo 2",
+    "x".repeat(5000),
+  ]
+  with_tool(() => {
+    expect reply_to(arguments, lines.join("\n"), earlier)
+      == "The game is over.\n{game_over}\n".repeat(lines.size)
+  })
+}
+
+test "after the last screen, look, help and moves work, and quit prints nothing" with scenarios {
+  with_tool(() => {
+    (_, some(last_screen)) = output_of(two_players, collapse).cut_text("on top, at +6.\n")
+      else panic("there's no second move")
+    expect reply_to(two_players, "look\n", collapse) == last_screen
+    expect reply_to(two_players, "help\n", collapse) == "{screen.help}\n{game_over}\n"
+    expect reply_to(two_players, "moves\n", collapse)
+      == "1. Player 1: B 6 (1 point)\n2. Player 2: C 6 (toppled)\n{game_over}\n"
+    expect reply_to(two_players, "quit\nundo\n", collapse) == ""
+  })
+}
+
+test "the move that ended the game can be taken back" with scenarios {
+  (arguments, earlier, move, message) = each(
+    (two_players, "B 6\n", "C 6\n", "Took back turn 2."),
+    ("--seed 1", "", "B 7\n", "Took back turn 1."),
+    (
+      "--seed 9",
+      full_game.trim_suffix("slip A 1 11\n"),
+      "slip A 1 11\n",
+      "Took back turns 11 and 12.",
+    ),
+  )
+  with_tool(() => {
+    expect output_of(arguments, earlier + move).ends_with("{game_over}\n")
+    expect reply_to(arguments, "undo\nslips\n", earlier + move)
+      == "{message}\n" + reply_to(arguments, "look\nslips\n", earlier)
   })
 }
 

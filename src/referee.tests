@@ -190,6 +190,7 @@ fn Referee.expect_verdict(edit self, winner: Size?) {
   scores = @seats.map(seat => "{seat.name} scored {seat.points}.")
   @expect_line("Record {with_sign(record)}. {scores.join(" ")}")
   @expect_line(if winner is some(seat) { "{@seats[seat].name} won!" } else { "It's a draw." })
+  @expect_line("Game over. Type undo, moves, save FILE or quit:")
   expect @unread.is_empty()
 }
 

@@ -1,7 +1,7 @@
 // Words everything that the players read, apart from the side view.
 import ./books { Volume }
 import ./balance { Offset }
-import ./command
+import ./command { Mistake }
 import ./duel { Turn }
 import ./game { Game, Move, Player, Refusal, Slot, books_in_sight, is_safe, slips_each, turns }
 import ./safe { Range }
@@ -43,6 +43,11 @@ pub table refusal_message(refusal: Refusal) -> Str {
   :past_record       => "A slipped book can't stick out past the record."
   :misses_support    => "That book wouldn't rest on anything."
   :misses_book_above => "That book wouldn't reach the book above it."
+}
+
+// Once the game is over, there's no point in explaining how to type a move.
+pub fn mistake_message(mistake: Mistake, game: Game) -> Str {
+  if game.ending is none { mistake.message } else { refusal_message(:game_over) }
 }
 
 fn range_text(range: Range) -> Text {
@@ -118,9 +123,13 @@ pub fn position(game: Game, names: Names) -> List<Text> {
   heading + view.side_view(game.pile) + [""] + cart(game)
 }
 
-pub fn prompt(game: Game, names: Names) -> Text { "{names.of(game.mover)} to move:" }
+pub fn prompt(game: Game, names: Names) -> Text {
+  if game.ending is not none { return "Game over. Type undo, moves, save FILE or quit:" }
+  "{names.of(game.mover)} to move:"
+}
 
 pub fn slip_ranges(game: Game) -> List<Text> {
+  if game.ending is not none { return [refusal_message(:game_over)] }
   if game.lowest_level() == game.pile.size { return [refusal_message(:no_slips_left)] }
 
   var lines: List<Text> = [slip_row("under level", Slot.all.map(slot => "{slot.letter}"))]
