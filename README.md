@@ -37,6 +37,7 @@ safe range of offsets for each book.
 | `slips` | list the safe ranges for slips |
 | `undo` | take back your last move, with the computer's reply |
 | `moves` | list the moves so far |
+| `save duel.txt` | keep the game in that file, unless it already holds something else |
 | `look`, `help`, `quit` | see the pile again, read the rules, or stop |
 
 - A book on top that beats the record scores a point for each centimeter that it adds.

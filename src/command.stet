@@ -5,7 +5,16 @@ import ./game { Game, Move, Slot }
 // A move as it's typed. It has no level if the book goes on top.
 pub data Request { slot: Slot, level: Size? = none, offset: Offset }
 
-pub type Command = play(Request) | preview(Request) | slips | look | undo | moves | help | quit
+pub type Command =
+  | play(Request)
+  | preview(Request)
+  | slips
+  | look
+  | undo
+  | moves
+  | save(Text)
+  | help
+  | quit
 
 pub table Mistake | message: Str {
   unknown         | "Type a book and an offset, such as \"A 6\", or \"help\"."
@@ -15,6 +24,7 @@ pub table Mistake | message: Str {
   bad_offset      | "An offset is a whole number of centimeters from the table's edge, such as 6 or -2."
   far_offset      | "That's nowhere near the pile."
   too_long        | "That line is too long."
+  no_file_name    | "Save needs a file name, such as \"save duel.txt\"."
 }
 
 // Fails with a Mistake.
@@ -26,11 +36,19 @@ pub fn parse(line: Str) -> Command {
     ["look"] => :look
     ["undo"] => :undo
     ["moves"] => :moves
+    ["save", ..] => :save(parse_file_name(line))
     ["help"] | ["?"] => :help
     ["quit"] => :quit
     ["try", ..] => :preview(parse_request(words[1..]))
     else => :play(parse_request(words))
   }
+}
+
+// All that follows the line's first word, with its case and inner spaces kept.
+fn parse_file_name(line: Str) -> Str {
+  typed = line.trim()
+  end = typed.bytes.find_where(byte => byte.is_space()) else fail Mistake.no_file_name
+  typed[end..].trim()
 }
 
 fn parse_request(words: [Str]) -> Request {

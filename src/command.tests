@@ -14,6 +14,13 @@ test "each mistake is told apart" {
   expect parse(each("a 1000", "a -1000")) fails :far_offset
 }
 
+test "a file's name is the rest of the line, trimmed, with its case kept" {
+  expect parse(each("save My  Düel.txt", " SAVE\t My  Düel.txt \t")) == :save("My  Düel.txt")
+  expect parse("save save") == :save("save")
+  expect parse(each("save", " Save \t")) fails :no_file_name
+  expect parse(each("saved", "save.txt", "try save x")) fails :unknown
+}
+
 test "a slip can't name the top of the pile" {
   start = Game.dealt(1)
   expect Request { slot: :a, offset: 0 }.in_game(start).level == 1

@@ -7,6 +7,7 @@ import ./command { Command, Request }
 import ./duel { Duel, Rival, Setup }
 import ./game { Game, Move, Refusal }
 import ./rival
+import ./save_file
 import ./screen { Names }
 
 // However long a line is, the input's buffer never has to hold more than a few kilobytes of it.
@@ -53,6 +54,11 @@ fn play_move(edit duel: Duel, move: Move, names: Names) {
   before = copy duel.game
   duel.play(move)
   Console.print(screen.report(before, move, duel.game, names))
+}
+
+fn save(name: Str, duel: Duel) {
+  save_file.save(name, duel) catch unsaved { return Console.print(unsaved.message) }
+  Console.print("Saved.")
 }
 
 type Progress = moved | took_back | still_thinking | left
@@ -105,6 +111,7 @@ fn obey(edit duel: Duel, line: Str, names: Names) -> Progress {
       Console.print("There's no move to take back.")
     }
     :moves => print_lines(screen.moves(duel.turns, names))
+    :save(name) => save(name, duel)
     :help => Console.print(screen.help)
     :quit => return :left
   }

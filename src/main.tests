@@ -1,6 +1,7 @@
 // These tests run the real main on a simulated machine.
 import random
-import server/scenarios { becomes_true, run_command, start_command }
+import sim
+import server/scenarios { becomes_true, read_file, run_command, start_command, write_file }
 import ./game { Player, Slot }
 import ./referee { Outcome, Seat }
 import ./rival { Skill }
@@ -364,6 +365,65 @@ test "the move that ended the game can be taken back" with scenarios {
     expect output_of(arguments, earlier + move).ends_with("{game_over}\n")
     expect reply_to(arguments, "undo\nslips\n", earlier + move)
       == "{message}\n" + reply_to(arguments, "look\nslips\n", earlier)
+  })
+}
+
+test "save writes the setup and the moves that stand, and play goes on" with scenarios {
+  (arguments, earlier, saved) = each(
+    ("--seed 1", "", "seed 1\nrival normal\nseat first\ntake-backs 0\n"),
+    (
+      "--seed 1 --rival easy --second",
+      "b 5\nundo\nslip c 1 +3\n",
+      "seed 1\nrival easy\nseat second\ntake-backs 1\nB 6\nslip C 1 3\nB 9\n",
+    ),
+    (
+      "{two_players} --second",
+      collapse,
+      "seed 1\nrival human\nseat second\ntake-backs 0\n{collapse}",
+    ),
+  )
+  with_tool(() => {
+    (_, some(rest)) = reply_to(arguments, "\nlook\n", earlier).cut('\n') else panic("no reply")
+    expect reply_to(arguments, "SAVE  My Duel.txt \nlook\n", earlier) == "Saved.\n{rest}"
+    expect read_file("My Duel.txt") == "Books Over the Edge\n{saved}"
+  })
+}
+
+test "a save that isn't made says why, even after the last screen" with scenarios {
+  (line, message) = each(
+    ("save", "Save needs a file name, such as \"save duel.txt\"."),
+    ("save notes.txt", "That file isn't a saved game, so I left it alone."),
+    ("save missing/duel.txt", "Couldn't save the game."),
+  )
+  (earlier, prompt) = each(("", "Player 1 to move:"), (collapse, game_over))
+  with_tool(() => {
+    write_file("notes.txt", "Overdue: Know Your Moths\n")
+    expect reply_to(two_players, "{line}\n", earlier).starts_with("{message}\n{prompt}\n")
+    expect read_file("notes.txt") == "Overdue: Know Your Moths\n"
+  })
+}
+
+fn new_game(seed: Int, rival_name: Str = "normal") -> Text {
+  "Books Over the Edge\nseed {seed}\nrival {rival_name}\nseat first\ntake-backs 0\n"
+}
+
+fn saves_seed(seed: Int) -> Bool {
+  output_of("--seed {seed}", "save duel.txt\n").contains("Saved.")
+}
+
+test "if two games are saved to one file at once, it holds one that was said to be saved"
+    with scenarios {
+  (exists, operation) = (each(false, true), each(1..=40))
+  with_tool(() => {
+    if exists { expect saves_seed(3) }
+
+    // The second save may have to wait its turn, and would log that after 10 s.
+    (first, second) =
+      sim.pause_at_file_operation(operation, 5s, () => saves_seed(1), _ => saves_seed(2))
+
+    if operation == 40 { expect second is none }  // So no operation was left out.
+    expect (first and read_file("duel.txt") == new_game(1))
+      or (second == true and read_file("duel.txt") == new_game(2))
   })
 }
 

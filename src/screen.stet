@@ -25,6 +25,7 @@ pub const help = """
     look          show the pile again
     undo          take back your last move
     moves         list the moves so far
+    save FILE     keep the game, to go on later with --resume FILE
     help, quit
 
   A book on top that beats the record scores a point for each centimeter that it
@@ -47,7 +48,8 @@ pub table refusal_message(refusal: Refusal) -> Str {
 
 // Once the game is over, there's no point in explaining how to type a move.
 pub fn mistake_message(mistake: Mistake, game: Game) -> Str {
-  if game.ending is none { mistake.message } else { refusal_message(:game_over) }
+  if game.ending is none or mistake is :no_file_name { return mistake.message }
+  refusal_message(:game_over)
 }
 
 fn range_text(range: Range) -> Text {

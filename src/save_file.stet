@@ -1,0 +1,37 @@
+// Keeps games on the disk. No other module may change a file.
+import file_changes { Snapshot }
+import io
+import system
+import ./duel { Duel }
+import ./saved_game { has_heading, heading, max_bytes }
+
+pub table Unsaved | message: Str {
+  other_file      | "That file isn't a saved game, so I left it alone."
+  failed          | "Couldn't save the game."
+}
+
+// Fails with an Unsaved.
+pub fn save(name: Str, duel: Duel) {
+  // This stands in for typed bytes that weren't UTF-8, so it would name some other file.
+  if name.contains("\u{fffd}") { fail Unsaved.failed }
+
+  // Whoever types the name is the one who runs the program, and may choose any file.
+  replace_game(system.any_path(name), saved_game.encode(duel)) catch io.Error(_) {
+    fail Unsaved.failed
+  }
+}
+
+fn replace_game(path: Path, text: Str) {
+  // Reading a pipe or a device could wait forever, or use up what the player types.
+  if io.stat(path) is some(stat) and stat.kind is not :file | :folder { fail Unsaved.other_file }
+
+  // A file of any size can begin like a saved game, so a large one is judged by just its start.
+  seen = file_changes.snapshot(path, max_bytes) catch io.Error { reason: :too_large, .. } {
+    start = io.open(path).read_exact(0, heading.size + 2) else fail Unsaved.failed
+    if not has_heading(start) { fail Unsaved.other_file }
+    return io.save(path, text)
+  }
+
+  if seen.bytes is some(contents) and not has_heading(contents) { fail Unsaved.other_file }
+  seen.replace_if_unchanged(path, text)
+}

@@ -1,0 +1,106 @@
+import file_details
+import system { FakeDisk }
+import ./duel { Setup }
+
+with Fs, Disk, FileInfo, FileControl = FakeDisk.new()
+
+const fresh = Duel.new(Setup { seed: 1, rival: :easy, seat: :first })
+const new_text = "Books Over the Edge\nseed 1\nrival easy\nseat first\ntake-backs 0\n"
+const old_text = "Books Over the Edge\nseed 2\nrival hard\nseat first\ntake-backs 0\nB 6\n"
+
+test "a file is replaced if its first line is the heading, whatever follows" {
+  rest = each("", "\n", "\r\n", "\nnonsense", "\r\n".pad_end(4077), "\r\n".pad_end(4078))
+  Fs.files["duel"] = concat(["Books Over the Edge", rest])
+  save("duel", fresh)
+  expect io.read_text("duel") == new_text
+}
+
+test "any other file is left alone, whatever its size" {
+  start = each(
+    "",
+    "Books Over the Edg",
+    "Books Over the Edge\r",
+    "Books Over the Edge\rx",
+    "Books Over the Edge \n",
+    "Books Over the Edges\n",
+    "books over the edge\n",
+    "\nBooks Over the Edge\n",
+    "\u{feff}Books Over the Edge\n",
+  )
+  contents = concat([start, List.filled(each(0, 5000), u8(0xff))])
+  Fs.files["notes"] = contents
+  expect save("notes", fresh) fails :other_file
+  expect io.read("notes") == contents
+}
+
+test "a link is judged by the file that it leads to" {
+  (contents, is_game) = each((old_text, true), ("Overdue\n", false))
+  io.save("target", contents)
+  file_details.make_symlink("target", "link")
+  if is_game { save("link", fresh) } else { expect save("link", fresh) fails :other_file }
+  expect io.read_text("target") == if is_game { new_text } else { contents }
+}
+
+test "a device isn't a saved game" { expect save("/dev/null", fresh) fails :other_file }
+
+test "a name that can't be saved to changes nothing" {
+  Fs.files["folder/secret"] = copy old_text.bytes
+  Fs.denied = ["folder/secret"]
+  expect save(
+    each("folder", "folder/secret", "missing/duel", "a\u{0}b", "caf\u{fffd}"),
+    fresh,
+  ) fails :failed
+  expect Fs.files.keys() == ["folder/secret"] and Fs.files["folder/secret"] == old_text.bytes
+}
+
+// A small file and a large one are replaced in different ways.
+fn earlier_save() -> Text {
+  text = old_text.pad_end(each(0, 5000))
+  io.save("duel", text)
+  text
+}
+
+fn tries_to_save() -> Bool {
+  save("duel", fresh) catch _ { return false }
+  true
+}
+
+test "a full disk leaves the earlier save whole" {
+  earlier = earlier_save()
+  Fs.free_bytes = each(0, 10)
+  expect save("duel", fresh) fails :failed
+  expect io.read_text("duel") == earlier
+}
+
+test "whichever step of a save fails, the file holds one whole game" {
+  earlier = earlier_save()
+  step = each(0..=60)
+  Fs.failing_calls = [step]
+  is_saved = tries_to_save()
+  Fs.failing_calls = []
+  expect io.read_text("duel") == new_text or (not is_saved and io.read_text("duel") == earlier)
+
+  if step == 0 { expect io.read_text("duel") == earlier }
+  if step == 60 { expect is_saved }  // So no step was left out.
+}
+
+test "a file that couldn't be looked at isn't taken for a missing one" {
+  notes = "Overdue".pad_end(each(0, 5000))
+  io.save("duel", notes)
+  Fs.failing_calls = [each(0..20)]
+  expect not tries_to_save()
+  expect Fs.files["duel"] == notes.bytes
+}
+
+test "whenever the power fails, the file holds one whole game, and it can be saved again" {
+  earlier = earlier_save()
+  step = each(0..=20)
+  Disk.power_loss_after = step
+  is_saved = tries_to_save()
+  Disk.restart(each(0..10))
+  expect io.read_text("duel") == new_text or (not is_saved and io.read_text("duel") == earlier)
+
+  if step == 0 { expect io.read_text("duel") == earlier }
+  if step == 20 { expect is_saved }
+  expect tries_to_save() and io.read_text("duel") == new_text
+}
