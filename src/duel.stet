@@ -1,5 +1,5 @@
 // A game together with how it was set up, and the moves that made it.
-import ./game { Game, Move, Player }
+import ./game { Game, Move, Player, is_safe }
 import ./rival { Skill }
 
 pub table Rival | skill: Skill? {
@@ -25,6 +25,13 @@ pub fn played(game: Game, move: Move) -> Game {
   next
 }
 
+// The computer never gives up a safe move for one that isn't.
+pub spec fn is_blunder(setup: Setup, game: Game, move: Move) -> Bool {
+  setup.is_computer(game.mover)
+    and not is_safe(game, move)
+    and any other: Move { is_safe(game, other) }
+}
+
 pub data Turn { before: Game, move: Move, after: Game }
 
 pub type TakeBacks = Int where it >= 0
@@ -33,18 +40,19 @@ pub type Duel {
   pub readonly setup: Setup,
   pub readonly turns: List<Turn> = [],
   pub readonly game: Game,
-  pub readonly take_backs: TakeBacks = 0,
+  pub readonly take_backs: TakeBacks,
 }
   // The game is exactly what the moves that stand made of the deal.
   claim (if @turns.is_empty() { @game } else { @turns[0].before }) == Game.dealt(@setup.seed)
   claim every turn in @turns { played(turn.before, turn.move) == turn.after }
   claim every at in 1..@turns.size { @turns[at].before == @turns[at - 1].after }
   claim if @turns.last() is some(turn) { @game == turn.after }
+  claim every turn in @turns { not is_blunder(@setup, turn.before, turn.move) }
 
-pub fn Duel.new(setup: Setup) -> Duel {
-  claim result.setup == setup and result.turns.is_empty()
+pub fn Duel.new(setup: Setup, take_backs: TakeBacks = 0) -> Duel {
+  claim result.setup == setup and result.turns.is_empty() and result.take_backs == take_backs
 
-  Duel { setup, game: Game.dealt(setup.seed) }
+  Duel { setup, game: Game.dealt(setup.seed), take_backs }
 }
 
 // Returns none if it's a person's turn, or the game is over.
@@ -52,8 +60,17 @@ pub fn Duel.computer_to_move(self) -> Skill? {
   if @game.ending is none and @setup.is_computer(@game.mover) { @setup.rival.skill } else { none }
 }
 
+pub fn Duel.would_blunder(self, move: Move) -> Bool {
+  claim result == is_blunder(@setup, @game, move)
+
+  @setup.is_computer(@game.mover)
+    and not @game.safe_offsets(move.slot, move.level).has(move.offset)
+    and not @game.is_cornered()
+}
+
 // Plays the mover's turn, or fails with a Refusal.
 pub fn Duel.play(edit self, move: Move) {
+  proved require not is_blunder(@setup, @game, move)
   claim if fails { identical(self, old self) }
   claim @setup == old @setup and @take_backs == old @take_backs
   claim if succeeds {

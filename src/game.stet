@@ -199,6 +199,28 @@ pub fn Game.safe_offsets(self, slot: Slot, level: Size) -> Range {
   if level == @pile.size { range } else { Range { ..range, high: min(range.high, @record) } }
 }
 
+pub fn Game.has_safe_offset(self, level: Size) -> Bool {
+  claim result == any slot: Slot {
+    any offset: Offset { is_safe(self, Move { slot, level, offset }) }
+  }
+
+  Slot.all.any(slot => not @safe_offsets(slot, level).is_empty())
+}
+
+pub fn Game.is_cornered(self) -> Bool {
+  claim result == every move: Move { not is_safe(self, move) }
+
+  for level in 0..@pile.size + 1 {
+    invariant every move: Move {
+      if move.level < level { not is_safe(self, move) }
+    }
+
+    if @has_safe_offset(level) { return false }
+  }
+
+  true
+}
+
 fn Game.refusal(self, move: Move) -> Refusal? {
   claim (result is none) == is_accepted(self, move)
 

@@ -4,7 +4,7 @@ must not panic
 import cli
 import io
 import ./command { Command, Request }
-import ./duel { Duel, Rival, Setup }
+import ./duel { Duel, Rival, Setup, is_blunder }
 import ./game { Game, Move, Refusal }
 import ./rival
 import ./save_file
@@ -51,6 +51,8 @@ fn show(duel: Duel, names: Names) {
 
 // Fails with a Refusal, and then prints nothing.
 fn play_move(edit duel: Duel, move: Move, names: Names) {
+  proved require not is_blunder(duel.setup, duel.game, move)
+
   before = copy duel.game
   duel.play(move)
   Console.print(screen.report(before, move, duel.game, names))
@@ -74,6 +76,8 @@ spec fn asks_for(typed: Command, move: Move, game: Game) -> Bool {
 }
 
 fn obey(edit duel: Duel, line: Str, names: Names) -> Progress {
+  proved require duel.computer_to_move() is none
+
   // Only a move that's played or taken back changes the game. A mistake, a refusal or a `try` costs
   // nothing.
   claim if fails or result is :still_thinking | :left { identical(duel, old duel) }
@@ -141,6 +145,8 @@ fn read_line(edit input: io.Reader) -> Text? {
 
 // Reads lines until one changes the game. Returns false if the player quits, or the input ends.
 fn take_turn(edit duel: Duel, edit input: io.Reader, names: Names) -> Bool {
+  proved require duel.computer_to_move() is none
+
   // However many lines come first, each one finds the game as it was when the turn began.
   claim before obey(current, _, _) { identical(current, old duel) }
   claim if fails or not result { identical(duel, old duel) }

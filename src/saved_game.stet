@@ -1,6 +1,8 @@
 // The text of a saved game: five lines on how it was set up, and then its moves.
 import ./command
-import ./duel { Duel }
+import ./duel { Duel, Rival, Setup, TakeBacks }
+import ./game { Game, Move, Player }
+import ./screen
 
 pub const heading = "Books Over the Edge"
 
@@ -30,4 +32,73 @@ pub fn encode(duel: Duel) -> Text {
   for turn in duel.turns { text.add("{command.written(turn.move, turn.before)}\n") }
 
   text
+}
+
+// Lines count from 1. A line that's missing has the number that it should have had.
+pub data BadLine { number: Int, reason: Text }
+
+fn expected(number: Int, form: Str) -> BadLine { BadLine { number, reason: "Expected {form}." } }
+
+// The lines between the heading and the moves.
+table Field  | number: Int | label: Str   | example: Str {
+  seed       | 2           | "seed"       | "1"
+  rival      | 3           | "rival"      | "easy"
+  seat       | 4           | "seat"       | "first"
+  take_backs | 5           | "take-backs" | "0"
+}
+
+fn Field.bad(self) -> BadLine { expected(@number, "a line such as \"{@label} {@example}\"") }
+
+fn Field.word_in(self, lines: [Str]) -> Str {
+  line = lines.get(@number - 1) else fail @bad()
+  line.strip_prefix("{@label} ") else fail @bad()
+}
+
+fn Field.number_in(self, lines: [Str]) -> Int {
+  word = @word_in(lines)
+  number = word.to_int() else fail @bad()
+  if word != "{number}" { fail @bad() }
+  number
+}
+
+fn decode_setup(lines: [Str]) -> Duel {
+  seed = Field.seed.number_in(lines)
+  rival = Rival.from_name(Field.rival.word_in(lines)) else fail Field.rival.bad()
+  seat = Player.from_name(Field.seat.word_in(lines)) else fail Field.seat.bad()
+  take_backs = TakeBacks.of(Field.take_backs.number_in(lines)) else fail Field.take_backs.bad()
+  Duel.new(Setup { seed, rival, seat }, take_backs)
+}
+
+// Returns none unless the line is a move in this game, spelled just as `encode` would spell it.
+fn decode_move(line: Str, game: Game) -> Move? {
+  claim if result is some(move) { command.written(move, game) == line }
+
+  typed = command.parse(line) catch _ { return none }
+  :play(request) = typed else return none
+  move = request.in_game(game) catch _ { return none }
+  if command.written(move, game) == line { move } else { none }
+}
+
+fn replay(edit duel: Duel, line: Str, number: Int) {
+  move = decode_move(line, duel.game)
+    else fail expected(number, "a move on this pile, such as \"B 6\" or \"slip A 1 -2\"")
+  if duel.would_blunder(move) {
+    fail BadLine { number, reason: "The computer has a safe move, and this isn't one." }
+  }
+
+  duel.play(move) catch refusal {
+    fail BadLine { number, reason: screen.refusal_message(refusal) }
+  }
+}
+
+// Plays each move as it's written, by the rules. Fails with the first BadLine.
+pub fn decode(contents: [u8]) -> Duel {
+  if not has_heading(contents) { fail expected(1, "\"{heading}\"") }
+
+  text = contents.utf8_lossy()
+  lines = text.lines()
+  var duel = decode_setup(lines)
+  for index in 5..lines.size { replay(edit duel, lines[index], index + 1) }
+
+  duel
 }

@@ -1,9 +1,9 @@
 // Words everything that the players read, apart from the side view.
 import ./books { Volume }
-import ./balance { Offset }
+import ./balance
 import ./command { Mistake }
 import ./duel { Turn }
-import ./game { Game, Move, Player, Refusal, Slot, books_in_sight, is_safe, slips_each, turns }
+import ./game { Game, Move, Player, Refusal, Slot, books_in_sight, slips_each, turns }
 import ./safe { Range }
 import ./view { grams, signed }
 
@@ -80,28 +80,6 @@ fn cart_row(game: Game, slot: Slot) -> Text {
   row.trim_end()
 }
 
-fn has_safe_offset(game: Game, level: Size) -> Bool {
-  claim result == any slot: Slot {
-    any offset: Offset { is_safe(game, Move { slot, level, offset }) }
-  }
-
-  Slot.all.any(slot => not game.safe_offsets(slot, level).is_empty())
-}
-
-fn is_cornered(game: Game) -> Bool {
-  claim result == every move: Move { not is_safe(game, move) }
-
-  for level in 0..game.pile.size + 1 {
-    invariant every move: Move {
-      if move.level < level { not is_safe(game, move) }
-    }
-
-    if has_safe_offset(game, level) { return false }
-  }
-
-  true
-}
-
 // The cart, with the mover's safe range on top for each book.
 fn cart(game: Game) -> List<Text> {
   var lines = Slot.all.map(slot => cart_row(game, slot))
@@ -110,8 +88,8 @@ fn cart(game: Game) -> List<Text> {
     lines.push("  Next onto the cart: {coming.join("; ")}")
   }
 
-  if has_safe_offset(game, game.pile.size) { return lines }
-  if not is_cornered(game) { return lines + ["Nothing is safe on top, but a slip is."] }
+  if game.has_safe_offset(game.pile.size) { return lines }
+  if not game.is_cornered() { return lines + ["Nothing is safe on top, but a slip is."] }
   lines + ["No move is safe. Whichever book goes next brings the pile down."]
 }
 
@@ -150,7 +128,7 @@ fn slip_row(level: Str, cells: [Text]) -> Text {
 
 // Tells of a move that has been played.
 pub fn report(before: Game, move: Move, after: Game, names: Names) -> Text {
-  excuse = if is_cornered(before) { "Cornered! " } else { "" }
+  excuse = if before.is_cornered() { "Cornered! " } else { "" }
   name = excuse + names.of(before.mover)
   title = before.volume(move.slot).title.text
   if before.is_slip(move) {

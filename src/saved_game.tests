@@ -1,0 +1,83 @@
+fn file_of(seed: Int, rival_name: Str, seat: Str = "first", moves: Str = "") -> Text {
+  "Books Over the Edge\nseed {seed}\nrival {rival_name}\nseat {seat}\ntake-backs 0\n{moves}"
+}
+
+fn bad_line(contents: [u8]) -> Int? {
+  _ = decode(contents) catch bad { return bad.number }
+  none
+}
+
+const good = file_of(1, "human", moves: "B 6\nslip A 1 2\n")
+
+test "lines may end in CRLF, and the last needs no ending" {
+  saved = each(good, file_of(-7, "hard", "second"))
+  ending = each("\n", "\r\n")
+  text = saved.replace("\n", ending)
+  expect encode(decode(each(text, text.trim_suffix(ending)))) == saved
+}
+
+test "a line that isn't of the form is named" {
+  (number, line) = each(
+    (1, each("", "books over the edge", "Books Over the Edge ", "\u{feff}Books Over the Edge")),
+    (2, each("seed", "seed x", "seed +1", "seed 01", "seed  1", "seed 9223372036854775808")),
+    (3, each("rival cat", "rival Human", "rival human ", "seat first")),
+    (4, each("seat third", "Seat first", "seat first\r\r")),
+    (5, each("take-backs -1", "take-backs -0", "take-backs 9223372036854775808", "B 6")),
+    (6, each("", "b 6", "B +6", "B  6", "try B 6", "undo", "save x", "B 6 (1 point)", "D 6")),
+    (7, each("slip A 0 2", "slip A 3 2", "SLIP A 1 2", "A 1000", "A 4\u{0}")),
+  )
+  var lines = good.lines()
+  lines[number - 1] = line
+  expect bad_line("{lines.join("\n")}\n") == number
+}
+
+test "a file that's cut short, or has more after its moves, is refused there" {
+  count = each(0..5)
+  expect bad_line(good.lines()[..count].join("\n")) == count + 1
+  expect bad_line(good + each("\n", " ", "A 4\r")) == 8
+  expect bad_line(concat([good, [u8(0xff)]])) == 8
+}
+
+test "a move that the rules refuse is named, even if a worse line follows" {
+  (moves, number) = each(
+    ("A 99\n", 6),
+    ("slip A 1 6\n", 6),
+    ("B 6\nslip A 1 -20\nA 4\n", 7),
+    ("slip A 1 0\n".repeat(5), 10),
+    ("B 6\nC 6\nA 4\n", 8),
+    (
+      "B 6\nB 7\nB 9\nB 10\nB 10\nB 11\nB 11\nA -6\nA 7\nslip C 8 7\nslip A 1 11\nslip B 11 11\nC 7\n",
+      18,
+    ),
+  )
+  seed = if number == 18 { 9 } else { 1 }
+  expect bad_line(file_of(seed, "human", moves: moves + each("", "nonsense\n"))) == number
+}
+
+test "a person may topple the pile with a safe move to hand, but the computer may not" {
+  expect bad_line(file_of(1, "easy", "first", "B 6\nC 6\n")) == 7
+  expect bad_line(file_of(1, "easy", "second", "B 7\n")) == 6
+  expect bad_line(file_of(1, "easy", "second", "slip A 1 -4\n")) == 6
+  expect decode(file_of(1, "easy", "second", "B 6\nC 6\n")).game.has_collapsed()
+  expect decode(file_of(1, "human", each("first", "second"), "B 6\nC 6\n")).game.has_collapsed()
+}
+
+test "the computer's moves are played as written, and not chosen again" {
+  saved = file_of(1, "hard", moves: "B 6\nA -2\n")
+  expect encode(decode(saved)) == saved
+}
+
+test "the count of take-backs can't overflow" {
+  var duel = decode(good.replace("take-backs 0", "take-backs 9223372036854775806"))
+  for _ in 0..2 {
+    expect duel.undo() is not none
+    expect decode(encode(duel)).take_backs == 9223372036854775807
+  }
+}
+
+test "a file with a byte changed is refused, or is just what saving its game would write" {
+  var contents = copy good.bytes
+  contents[each(0..good.size)] = each('0', '3', '-', ' ', 'A', 'a', '\n', 0xff)
+  duel = decode(contents) catch _ { return }
+  expect encode(duel).trim_suffix("\n").bytes == (contents.strip_suffix("\n") else contents)
+}
