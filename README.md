@@ -22,6 +22,7 @@ The margins say how far it could move each way.
     tmp/main                          # play the computer
     tmp/main --rival hard --second    # easy, normal or hard, and let it open
     tmp/main --rival human --seed 1   # two people, with a deal that repeats
+    tmp/main --resume duel.txt        # go on with a game that you saved
 
 ## Playing
 

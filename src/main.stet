@@ -3,11 +3,13 @@ must not panic
 
 import cli
 import io
+import system
 import ./command { Command, Request }
 import ./duel { Duel, Rival, Setup, is_blunder }
 import ./game { Game, Move, Refusal }
 import ./rival
 import ./save_file
+import ./saved_game { BadLine }
 import ./screen { Names }
 
 // However long a line is, the input's buffer never has to hold more than a few kilobytes of it.
@@ -17,16 +19,21 @@ claim before io.Reader.fill(_, count) { count <= 8192 }
 
 // A duel of stacking books over a table's edge. Type "help" in the game for the rules.
 data Options {
-  rival: Rival = :normal,  // how well the computer plays, or another person
-  second: Bool,            // let the rival move first
-  seed: Int?,              // deal the same books as an earlier game
+  rival: Rival?,      // how well the computer plays, or another person (normal by default)
+  second: Bool,       // let the rival move first
+  seed: Int?,         // deal the same books as an earlier game
+  resume: cli.File?,  // go on with a saved game
 }
+  where resume is none or (rival is none and not second and seed is none),
+    "--resume can't be used with --seed, --rival or --second"
 
-Options is cli.Cli { rival as "--rival", seed as "--seed N" }
+Options is cli.Cli {
+  rival as "--rival", seed as "--seed N", resume as "--resume FILE"
+}
 
 fn Options.setup(self) -> Setup {
   seed = @seed else Random.below(1_000_000)
-  Setup { seed, rival: @rival, seat: if @second { :second } else { :first } }
+  Setup { seed, rival: @rival else :normal, seat: if @second { :second } else { :first } }
 }
 
 fn names_in(setup: Setup) -> Names {
@@ -171,12 +178,13 @@ fn take_turn(edit duel: Duel, edit input: io.Reader, names: Names) -> Bool {
   }
 }
 
-fn run(options: Options) {
-  var duel = Duel.new(options.setup()), input = io.stdin()
+fn run(edit duel: Duel, is_resumed: Bool) {
   names = names_in(duel.setup)
   Console.print("BOOKS OVER THE EDGE (seed {duel.setup.seed})\n")
   Console.print(screen.help)
+  if is_resumed { print_lines(screen.moves(duel.turns, names)) }
 
+  var input = io.stdin()
   loop {
     if duel.computer_to_move() is some(skill) {
       play_move(edit duel, rival.choose(duel.game, skill), names) catch _ {
@@ -194,6 +202,21 @@ fn run(options: Options) {
 
 fn main() -> u8 {
   options = cli.read<Options>("books") catch e { return cli.report(e) }
-  run(options) catch e { return io.report(2, "books: {e}") }
+  var duel = if options.resume is some(file) {
+    save_file.load(file.path()) catch e {
+      return match e {
+        io.Error(unreadable) => io.report(2, "books: {unreadable}")
+        BadLine(bad) =>
+          io.report(2, "books: {file}, line {bad.number}: {system.unquoted_line(bad.reason)}")
+      }
+    }
+  } else {
+    Duel.new(options.setup())
+  }
+
+  run(edit duel, is_resumed: options.resume is not none) catch e {
+    return io.report(2, "books: {e}")
+  }
+
   0
 }

@@ -427,6 +427,94 @@ test "if two games are saved to one file at once, it holds one that was said to 
   })
 }
 
+// All that's printed after the title and the help.
+fn after_help(output: Str) -> Text {
+  (_, some(rest)) = output.cut_text("{screen.help}\n") else panic("there's no help")
+  rest
+}
+
+test "a resumed game lists its moves, and goes on as if it had never stopped" with scenarios {
+  (arguments, earlier) = each(
+    ("--seed 1", ""),
+    ("--seed -1 --rival human --second", "slip A 1 0\n"),
+    ("--seed 1 --rival easy --second", "B 5\nundo\nslip C 1 3\nB 7\n"),
+    (two_players, "B 5\nundo\n{collapse}"),
+    ("--seed 9", full_game),
+  )
+  rest = "slips\nundo\nA 9\nmoves\nundo\nundo\nundo\n"
+  with_tool(() => {
+    output = output_of(arguments, "{earlier}save duel.txt\n")
+    saved = read_file("duel.txt")
+    resumed = output_of("--resume duel.txt", rest)
+    list = reply_to(arguments, "moves\n", earlier)
+      .lines()
+      .filter(line => { line[0].is_digit() or line == "No moves yet." })
+
+    expect resumed.lines()[0] == output.lines()[0]
+    expect after_help(resumed)
+      == "{list.join("\n")}\n" + reply_to(arguments, "look\n{rest}", earlier)
+    expect read_file("duel.txt") == saved
+  })
+}
+
+test "the computer moves in a resumed game if it's its turn" with scenarios {
+  with_tool(() => {
+    write_file("duel.txt", "{new_game(1, "hard")}B 6")
+    expect after_help(output_of("--resume duel.txt", ""))
+      == "1. You: B 6 (1 point)\n" + reply_to("--seed 1 --rival hard", "B 6\n")
+        .trim_prefix("You put \"A Weekend in Pisa\" on top, at +6. A record, for 1 point!\n")
+  })
+}
+
+fn error_of(arguments: Str) -> Text {
+  result = run_command(arguments)
+  expect result.exit_code == 2 and result.stdout == ""
+  result.stderr
+}
+
+test "a refused file is named, with its first bad line" with scenarios {
+  (contents, reason) = each(
+    ("", "line 1: Expected \"Books Over the Edge\"."),
+    (new_game(1, "cat"), "line 3: Expected a line such as \"rival easy\"."),
+    (
+      "{new_game(1, "human")}B 6\nslip A 1 -20\nA 4\n",
+      "line 7: That book wouldn't reach the book above it.",
+    ),
+    (
+      "{new_game(1, "easy")}{collapse}",
+      "line 7: The computer has a safe move, and this isn't one.",
+    ),
+    ("{new_game(1, "human")}{collapse}A 4\n", "line 8: The game is over."),
+    (
+      new_game(1).pad_end(4096),
+      "line 6: Expected a move on this pile, such as \"B 6\" or \"slip A 1 -2\".",
+    ),
+  )
+  with_tool(() => {
+    write_file("duel.txt", contents)
+    expect error_of("--resume duel.txt") == "books: duel.txt, {reason}\n"
+    expect read_file("duel.txt") == contents
+  })
+}
+
+test "a file that's too large, or can't be read, is refused" with scenarios {
+  (name, reason) =
+    each(("large.txt", "too large"), ("missing.txt", "no such file"), (".", "folder"))
+  with_tool(() => {
+    write_file("large.txt", new_game(1).pad_end(4097))
+    message = error_of("--resume {name}")
+    expect message.contains("\"{name}\"") and message.contains(reason)
+  })
+}
+
+test "a resumed game can't be set up again, even in the same way" with scenarios {
+  with_tool(() => {
+    write_file("duel.txt", new_game(1))
+    option = each("--seed 1", "--rival normal", "--second")
+    expect error_of("--resume duel.txt {option}").contains("--resume can't be used")
+  })
+}
+
 // Reads a printed range, such as "-1 to +4", "+3 only" or "none", from the start of the text.
 fn printed_range(text: Str) -> (Int, Int)? {
   words = text.words().list()
@@ -545,8 +633,7 @@ fn play_to_the_end(level: Str, person: Player, seed: Int, style: Style) -> Outco
 
   order = if person is :second { "--second" } else { "" }
   output = output_of("--seed {seed} --rival {level} {order}", input)
-  (_, some(played)) = output.cut_text(screen.help) else panic("there's no help")
-  referee.judge(played, seed, seats, moves)
+  referee.judge(after_help(output), seed, seats, moves)
 }
 
 test "whole games against each rival, from either seat, satisfy the referee" with scenarios {

@@ -35,3 +35,10 @@ fn replace_game(path: Path, text: Str) {
   if seen.bytes is some(contents) and not has_heading(contents) { fail Unsaved.other_file }
   seen.replace_if_unchanged(path, text)
 }
+
+// Fails with an io.Error or a BadLine.
+pub fn load(path: Path) -> Duel {
+  claim never uses files except [files.read]
+
+  saved_game.decode(io.read(path, max_bytes))
+}
