@@ -1,5 +1,5 @@
 // A game together with how it was set up, and the moves that made it.
-import ./game { Game, Move, Player, is_safe }
+import ./game { Game, Move, Player, is_accepted, is_safe }
 import ./rival { Skill }
 
 pub table Rival | skill: Skill? {
@@ -19,7 +19,10 @@ pub fn Setup.is_computer(self, player: Player) -> Bool {
 }
 
 // The game after this move. Fails with a Refusal.
-pub fn played(game: Game, move: Move) -> Game {
+fn played(game: Game, move: Move) -> Game {
+  claim succeeds == is_accepted(game, move)
+  claim if succeeds and result.ending is none { result.mover != game.mover }
+
   var next = copy game
   next.play(move)
   next
@@ -32,7 +35,17 @@ pub spec fn is_blunder(setup: Setup, game: Game, move: Move) -> Bool {
     and any other: Move { is_safe(game, other) }
 }
 
-pub data Turn { before: Game, move: Move, after: Game }
+pub type Turn { pub readonly before: Game, pub readonly move: Move, pub readonly after: Game }
+  claim is_accepted(@before, @move) and played(@before, @move) == @after
+  claim if @after.ending is none { @after.mover != @before.mover }
+
+// Fails with a Refusal.
+fn Turn.new(before: Game, move: Move) -> Turn {
+  claim succeeds == is_accepted(before, move)
+  claim if succeeds { result.before == before and result.move == move }
+
+  Turn { before, move, after: played(before, move) }
+}
 
 pub type TakeBacks = Int where it >= 0
 
@@ -44,7 +57,6 @@ pub type Duel {
 }
   // The game is exactly what the moves that stand made of the deal.
   claim (if @turns.is_empty() { @game } else { @turns[0].before }) == Game.dealt(@setup.seed)
-  claim every turn in @turns { played(turn.before, turn.move) == turn.after }
   claim every at in 1..@turns.size { @turns[at].before == @turns[at - 1].after }
   claim if @turns.last() is some(turn) { @game == turn.after }
   claim every turn in @turns { not is_blunder(@setup, turn.before, turn.move) }
@@ -73,13 +85,17 @@ pub fn Duel.play(edit self, move: Move) {
   proved require not is_blunder(@setup, @game, move)
   claim if fails { identical(self, old self) }
   claim @setup == old @setup and @take_backs == old @take_backs
+  claim succeeds == is_accepted(old @game, move)
   claim if succeeds {
-    @turns == old @turns + [Turn { before: old @game, move, after: @game }]
+    @turns.last() is some(turn)
+      and @turns == old @turns + [turn]
+      and turn.before == old @game
+      and turn.move == move
   }
 
-  after = played(@game, move)
-  @turns.push(Turn { before: @game, move, after })
-  @game = after
+  turn = Turn(@game, move)
+  @game = turn.after
+  @turns.push(turn)
 }
 
 // Takes back the last move that a person made, with any reply by the computer. Returns those turns,

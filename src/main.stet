@@ -17,6 +17,14 @@ claim never uses Stdin except [io.stdin, io.Reader.read_line, io.Reader.fill]
 claim before io.Reader.read_line(_, limit) { limit <= 8192 }
 claim before io.Reader.fill(_, count) { count <= 8192 }
 
+// A file is only ever changed for a line that asks for it by name. So resuming changes none.
+claim never uses files except [files.read, save_file.replace_game]
+claim never uses save_file.replace_game except [save_file.save]
+
+claim before save_file.save(name, _) {
+  last command.parse(_) returned typed and typed is :save(asked) and asked == name
+}
+
 // A duel of stacking books over a table's edge. Type "help" in the game for the rules.
 data Options {
   rival: Rival?,      // how well the computer plays, or another person (normal by default)

@@ -22,6 +22,23 @@ pub fn save(name: Str, duel: Duel) {
 }
 
 fn replace_game(path: Path, text: Str) {
+  // Nothing is written in place, and a file is only replaced once its heading has been seen.
+  claim never uses files except [files.read, Snapshot.replace_if_unchanged, io.save]
+  claim before Snapshot.replace_if_unchanged(seen, target, _) {
+    any file_changes.snapshot(source, _) returned read {
+      source == target and identical(read, seen)
+    } and if seen.bytes is some(contents) { has_heading(contents) }
+  }
+
+  claim before io.save(target, _, _) {
+    any io.open(source) returned _ { source == target }
+      and last io.File.read_exact(_, at, size) returned read
+      and at == 0
+      and size >= 21
+      and read is some(start)
+      and has_heading(start)
+  }
+
   // Reading a pipe or a device could wait forever, or use up what the player types.
   if io.stat(path) is some(stat) and stat.kind is not :file | :folder { fail Unsaved.other_file }
 

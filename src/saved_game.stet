@@ -80,6 +80,12 @@ fn decode_move(line: Str, game: Game) -> Move? {
 }
 
 fn replay(edit duel: Duel, line: Str, number: Int) {
+  claim if succeeds {
+    duel.turns.last() is some(turn)
+      and duel.turns == old duel.turns + [turn]
+      and command.written(turn.move, turn.before) == line
+  }
+
   move = decode_move(line, duel.game)
     else fail expected(number, "a move on this pile, such as \"B 6\" or \"slip A 1 -2\"")
   if duel.would_blunder(move) {
@@ -91,14 +97,24 @@ fn replay(edit duel: Duel, line: Str, number: Int) {
   }
 }
 
-// Plays each move as it's written, by the rules. Fails with the first BadLine.
-pub fn decode(contents: [u8]) -> Duel {
-  if not has_heading(contents) { fail expected(1, "\"{heading}\"") }
+// Plays each move as it's written, by the rules.
+fn decode_lines(lines: [Str]) -> Duel {
+  claim if succeeds {
+    result.turns.size == lines.size - 5 and every at, turn in result.turns {
+      command.written(turn.move, turn.before) == lines[5 + at]
+    }
+  }
 
-  text = contents.utf8_lossy()
-  lines = text.lines()
   var duel = decode_setup(lines)
   for index in 5..lines.size { replay(edit duel, lines[index], index + 1) }
 
   duel
+}
+
+// Fails with the first BadLine.
+pub fn decode(contents: [u8]) -> Duel {
+  if not has_heading(contents) { fail expected(1, "\"{heading}\"") }
+
+  text = contents.utf8_lossy()
+  decode_lines(text.lines())
 }
