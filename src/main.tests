@@ -658,3 +658,209 @@ test "a cornered computer topples the pile and loses" with scenarios {
     expect play_to_the_end(level, person, seed, :cunning) == :computer_cornered
   })
 }
+
+// Whole sessions of taking moves back, saving and resuming, as the owner gave them.
+
+// What's said in reply to these lines, which have "; " between them. It leaves out the prompts, the
+// pile and the cart, which the tests above compare in full.
+fn dialogue(arguments: Str, lines: Str) -> Text {
+  output = after_help(output_of(arguments, lines.replace("; ", "\n")))
+  said = output.lines().filter(line => {
+    is_picture = line.is_empty() or line.starts_with(" ") or line.starts_with("level weight")
+    not is_picture and not line.ends_with(" to move:") and line != game_over
+  })
+
+  said.join("\n")
+}
+
+test "a session of two people who take back moves and a collapse" with scenarios {
+  with_tool(() => {
+    expect dialogue(
+      two_players,
+      "moves; undo; B 6; slip A 1 2; A 99; try C 5; moves; undo; undo; undo; B 6; C 6; A 4; slips; nonsense; moves; look; undo; moves; quit",
+    ) == """
+      Turn 1 of 12. The record is +5.
+      Player 1: 0 points, 2 slips. Player 2: 0 points, 2 slips.
+      No moves yet.
+      There's no move to take back.
+      Player 1 put "A Weekend in Pisa" on top, at +6. A record, for 1 point!
+      Turn 2 of 12. The record is +6.
+      Player 1: 1 point, 2 slips. Player 2: 0 points, 2 slips.
+      Player 2 slipped "The Joy of Bricks" under level 1, at +2.
+      Turn 3 of 12. The record is +6.
+      Player 1: 1 point, 2 slips. Player 2: 0 points, 1 slip.
+      That book wouldn't rest on anything.
+      That's safe, and would score 0 points.
+      It would leave your rival these:
+      1. Player 1: B 6 (1 point)
+      2. Player 2: slip A 1 2
+      Took back turn 2.
+      Turn 2 of 12. The record is +6.
+      Player 1: 1 point, 2 slips. Player 2: 0 points, 2 slips.
+      Took back turn 1.
+      Turn 1 of 12. The record is +5.
+      Player 1: 0 points, 2 slips. Player 2: 0 points, 2 slips.
+      There's no move to take back.
+      Player 1 put "A Weekend in Pisa" on top, at +6. A record, for 1 point!
+      Turn 2 of 12. The record is +6.
+      Player 1: 1 point, 2 slips. Player 2: 0 points, 2 slips.
+      Player 2 put "Yet More Whales" on top, at +6.
+      CRASH! Heads turn all over the reading room.
+      Level 1 fails: the center of weight of levels 1 to 3 is
+      2/5 cm past the front edge of the table.
+      Player 2 toppled the pile.
+      Record +6. Player 1 scored 1. Player 2 scored 0.
+      Take-backs: 2.
+      Player 1 won!
+      The game is over.
+      The game is over.
+      The game is over.
+      1. Player 1: B 6 (1 point)
+      2. Player 2: C 6 (toppled)
+      CRASH! Heads turn all over the reading room.
+      Level 1 fails: the center of weight of levels 1 to 3 is
+      2/5 cm past the front edge of the table.
+      Player 2 toppled the pile.
+      Record +6. Player 1 scored 1. Player 2 scored 0.
+      Take-backs: 2.
+      Player 1 won!
+      Took back turn 2.
+      Turn 2 of 12. The record is +6.
+      Player 1: 1 point, 2 slips. Player 2: 0 points, 2 slips.
+      1. Player 1: B 6 (1 point)
+      The books go back on their shelves, with the game unfinished.
+      """
+  })
+}
+
+test "a session that's saved twice, and then resumed and taken back to the start" with scenarios {
+  with_tool(() => {
+    expect dialogue(
+      "--seed 1 --rival easy --second",
+      "undo; slip C 1 3; undo; slip C 1 3; save My Duel.txt; B 7; moves; SAVE  My Duel.txt ; quit",
+    ) == """
+      Pip put "A Weekend in Pisa" on top, at +6. A record, for 1 point!
+      Turn 2 of 12. The record is +6.
+      Pip: 1 point, 2 slips. You: 0 points, 2 slips.
+      There's no move to take back.
+      You slipped "Yet More Whales" under level 1, at +3.
+      Pip put "Gravity: A Warning" on top, at +9. A record, for 3 points!
+      Turn 4 of 12. The record is +9.
+      Pip: 4 points, 2 slips. You: 0 points, 1 slip.
+      Took back turns 2 and 3.
+      Turn 2 of 12. The record is +6.
+      Pip: 1 point, 2 slips. You: 0 points, 2 slips.
+      You slipped "Yet More Whales" under level 1, at +3.
+      Pip put "Gravity: A Warning" on top, at +9. A record, for 3 points!
+      Turn 4 of 12. The record is +9.
+      Pip: 4 points, 2 slips. You: 0 points, 1 slip.
+      Saved.
+      You put "The Butler Did It" on top, at +7.
+      Pip put "Lost Bookmarks" on top, at +12. A record, for 3 points!
+      Turn 6 of 12. The record is +12.
+      Pip: 7 points, 2 slips. You: 0 points, 1 slip.
+      1. Pip: B 6 (1 point)
+      2. You: slip C 1 3
+      3. Pip: B 9 (3 points)
+      4. You: B 7
+      5. Pip: B 12 (3 points)
+      Saved.
+      The books go back on their shelves, with the game unfinished.
+      """
+
+    expect dialogue("--resume 'My Duel.txt'", "undo; A 9; undo; undo; undo; moves") == """
+      1. Pip: B 6 (1 point)
+      2. You: slip C 1 3
+      3. Pip: B 9 (3 points)
+      4. You: B 7
+      5. Pip: B 12 (3 points)
+      Turn 6 of 12. The record is +12.
+      Pip: 7 points, 2 slips. You: 0 points, 1 slip.
+      Took back turns 4 and 5.
+      Turn 4 of 12. The record is +9.
+      Pip: 4 points, 2 slips. You: 0 points, 1 slip.
+      You put "The Joy of Bricks" on top, at +9.
+      CRASH! Heads turn all over the reading room.
+      Level 1 fails: the center of weight of levels 1 to 5 is
+      1 2/9 cm past the front edge of the table.
+      You toppled the pile.
+      Record +9. Pip scored 4. You scored 0.
+      Take-backs: 2.
+      Pip won!
+      Took back turn 4.
+      Turn 4 of 12. The record is +9.
+      Pip: 4 points, 2 slips. You: 0 points, 1 slip.
+      Took back turns 2 and 3.
+      Turn 2 of 12. The record is +6.
+      Pip: 1 point, 2 slips. You: 0 points, 2 slips.
+      There's no move to take back.
+      1. Pip: B 6 (1 point)
+      The books go back on their shelves, with the game unfinished.
+      """
+  })
+}
+
+test "a session that's resumed on the computer's turn, and saved over its own file" with scenarios {
+  with_tool(() => {
+    write_file("duel.txt", new_game(1, "hard").replace("\n", "\r\n") + "B 6")
+    write_file("notes.txt", "Overdue: Know Your Moths\n")
+    expect dialogue(
+      "--resume duel.txt",
+      "save; save notes.txt; save missing/duel.txt; save duel.txt; moves; undo; quit",
+    ) == """
+      1. You: B 6 (1 point)
+      Mr. Borges put "Gravity: A Warning" on top, at +7. A record, for 1 point!
+      Turn 3 of 12. The record is +7.
+      You: 1 point, 2 slips. Mr. Borges: 1 point, 2 slips.
+      Save needs a file name, such as "save duel.txt".
+      That file isn't a saved game, so I left it alone.
+      Couldn't save the game.
+      Saved.
+      1. You: B 6 (1 point)
+      2. Mr. Borges: B 7 (1 point)
+      Took back turns 1 and 2.
+      Turn 1 of 12. The record is +5.
+      You: 0 points, 2 slips. Mr. Borges: 0 points, 2 slips.
+      The books go back on their shelves, with the game unfinished.
+      """
+    expect read_file("duel.txt") == "{new_game(1, "hard")}B 6\nB 7\n"
+  })
+}
+
+test "a session that's resumed at the last screen" with scenarios {
+  saved = new_game(9)
+    + "B 6\nB 7\nB 9\nB 10\nB 10\nB 11\nB 11\nA -6\nA 7\nslip C 8 7\nslip A 1 11\nslip B 11 11\n"
+  with_tool(() => {
+    write_file("done.txt", saved)
+    expect dialogue("--resume done.txt", "try A 11; save copy.txt; undo; slip A 1 11") == """
+      1. You: B 6 (1 point)
+      2. Miss Dewey: B 7 (1 point)
+      3. You: B 9 (2 points)
+      4. Miss Dewey: B 10 (1 point)
+      5. You: B 10
+      6. Miss Dewey: B 11 (1 point)
+      7. You: B 11
+      8. Miss Dewey: A -6
+      9. You: A 7
+      10. Miss Dewey: slip C 8 7
+      11. You: slip A 1 11
+      12. Miss Dewey: slip B 11 11
+      Closing time, and the pile still stands.
+      Record +11. You scored 3. Miss Dewey scored 3.
+      It's a draw.
+      The game is over.
+      Saved.
+      Took back turns 11 and 12.
+      Turn 11 of 12. The record is +11.
+      You: 3 points, 2 slips. Miss Dewey: 3 points, 1 slip.
+      Nothing is safe on top, but a slip is.
+      You slipped "Index of Indexes" under level 1, at +11.
+      Miss Dewey slipped "Advanced Whispering" under level 11, at +11.
+      Closing time, and the pile still stands.
+      Record +11. You scored 3. Miss Dewey scored 3.
+      Take-backs: 1.
+      It's a draw.
+      """
+    expect read_file("copy.txt") == saved
+  })
+}
