@@ -633,6 +633,12 @@ fn play_to_the_end(level: Str, person: Player, seed: Int, style: Style) -> Outco
 
   order = if person is :second { "--second" } else { "" }
   output = output_of("--seed {seed} --rival {level} {order}", input)
+
+  // However it ended, the game can be saved and resumed, and ends on the same screen.
+  _ = output_of("--seed {seed} --rival {level} {order}", "{input}save end.txt\n")
+  resumed = after_help(output_of("--resume end.txt", "")).lines()
+  expect output.ends_with("\n{resumed[moves.size..].join("\n")}\n")
+
   referee.judge(after_help(output), seed, seats, moves)
 }
 

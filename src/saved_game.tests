@@ -1,3 +1,7 @@
+import random
+import ./game { Slot }
+import ./rival
+
 fn file_of(seed: Int, rival_name: Str, seat: Str = "first", moves: Str = "") -> Text {
   "Books Over the Edge\nseed {seed}\nrival {rival_name}\nseat {seat}\ntake-backs 0\n{moves}"
 }
@@ -80,4 +84,42 @@ test "a file with a byte changed is refused, or is just what saving its game wou
   contents[each(0..good.size)] = each('0', '3', '-', ' ', 'A', 'a', '\n', 0xff)
   duel = decode(contents) catch _ { return }
   expect encode(duel).trim_suffix("\n").bytes == (contents.strip_suffix("\n") else contents)
+}
+
+// Any move at all near the pile, which may be refused or may topple it.
+fn wild_move(game: Game, edit rng: random.Rng) -> Move {
+  level = rng.below(game.pile.size + 1)
+  Move { slot: Slot.all[rng.below(3)], level, offset: rng.below(20) - 8 }
+}
+
+// The model is just a list of moves, which is played again from the deal after every step.
+test "through moves, take-backs and saves, a game is what the moves that stand made it" {
+  (opponent, seat, seed) = (each(Rival.easy, Rival.human), each(Player.all), each(0..10))
+  var duel = Duel.new(Setup { seed, rival: opponent, seat }), rng = random.new(seed)
+  var moves = List<Move>(), take_backs = 0
+  for _ in 0..100 {
+    step = rng.below(10)
+    if step == 0 {
+      duel = decode(encode(duel))
+    } else if step <= 2 {
+      var kept = moves.size - 1
+      if opponent is :easy and kept.floor_mod(2) != Int(seat) { kept -= 1 }
+      expect duel.undo()?.size == if kept < 0 { none } else { moves.size - kept }
+      if kept >= 0 {
+        moves.truncate(kept)
+        take_backs += 1
+      }
+    } else if duel.game.ending is none {
+      is_wild = step <= 4 and duel.computer_to_move() is none
+      move = if is_wild { wild_move(duel.game, edit rng) } else { rival.choose(duel.game, :easy) }
+      duel.play(move) catch _ { continue }
+      moves.push(move)
+    }
+
+    var game = Game.dealt(seed)
+    for move in moves { game.play(move) }
+
+    expect duel.game == game and duel.take_backs == take_backs
+    expect duel.setup == Setup { seed, rival: opponent, seat }
+  }
 }

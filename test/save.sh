@@ -1,0 +1,49 @@
+#!/bin/sh
+# Saves and resumes with the built program, $PROGRAM, on a real disk.
+set -eu
+
+# Plays a move, saves to $1, and expects the reply $2.
+expect_reply() {
+  printf 'B 6\nsave %s\n' "$1" | "$PROGRAM" --seed 1 --rival human > out
+  grep -qxF -- "$2" out || { echo "save $1: expected '$2', but got:"; tail -n 4 out; exit 1; }
+}
+
+expect_refusal() {
+  code=0
+  "$PROGRAM" --resume "$1" < /dev/null > out 2> error || code=$?
+  [ "$code" -eq 2 ] && [ ! -s out ] && grep -qF -- "$1" error ||
+    { echo "--resume $1 exited with $code:"; cat out error; exit 1; }
+}
+
+left_alone="That file isn't a saved game, so I left it alone."
+
+# Any path will do.
+mkdir games
+for name in "$PWD/games/My Düel.txt" games/../duel.txt; do
+  expect_reply "$name" 'Saved.'
+  "$PROGRAM" --resume "$name" < /dev/null | grep -xF '1. Player 1: B 6 (1 point)' > /dev/null
+done
+
+# A name that isn't UTF-8 isn't swapped for another.
+expect_reply "$(printf 'games/caf\351')" "Couldn't save the game."
+[ "$(ls -A games | wc -l)" -eq 1 ]
+
+# Neither a pipe with no writer nor a device with no end holds up the game.
+mkfifo pipe
+expect_reply pipe "$left_alone"
+[ -p pipe ]
+expect_reply /dev/zero "$left_alone"
+expect_refusal /dev/zero
+
+# A file of 10 GB, which takes up no space, is judged by its start.
+echo 'Overdue' > notes
+echo 'Books Over the Edge' > large
+for name in notes large; do
+  dd if=/dev/null of="$name" bs=1000000 seek=10000 2> /dev/null
+  expect_refusal "$name"
+done
+expect_reply notes "$left_alone"
+[ "$(head -n 1 notes)" = Overdue ]
+rm notes
+expect_reply large 'Saved.'
+cmp large duel.txt
