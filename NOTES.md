@@ -1,12 +1,12 @@
 # Notes
 
 ## Open questions
-None.
+- Should `--resume` take a move that was edited by hand into a spelling that only the prompt takes, such as `b +6`? The ticket says that moves are "written as in `moves`", so for now it's refused.
 
 ## Rules that must always hold
 1. The stack stands exactly when, at every level, the center of weight of that book and all above it lies over the support. Nothing is rounded.
 2. A placement that's called safe is never refused and never falls, and no placement that would stand and is allowed is left out of the safe range.
-3. A collapse names the highest level that really failed, and whoever caused it loses.
+3. A collapse names the highest level that really failed, and whoever caused it loses, unless it's taken back.
 4. I score only by setting a new record of overhang, and get just the centimeters that I added.
 5. A move that's refused, or a line that's mistyped, costs me nothing.
 6. The computer plays by my rules, sees only the books that I see, and never topples the stack while it has a safe move.
@@ -36,6 +36,7 @@ None.
 - `undo` takes back the last move that a person made, with any reply by the computer. Each one that works is one take-back, and the last screen counts them if there were any.
 - After the last screen, only `undo`, `moves`, `save`, `look`, `help` and `quit` work. Any other line, even one that's too long, gets "The game is over."
 - `save` replaces a file, of any size, only if its first line is `Books Over the Edge`. An empty file, a pipe or a device isn't a saved game. A folder, a file that can't be read, or a name that isn't UTF-8 gets "Couldn't save the game."
+- If the disk fails at the very end of a save, the reply is "Couldn't save the game." though the file may hold the new game, whole, in place of the earlier one. A save also fails if another one changes the file meanwhile.
 - `--resume` takes each line only as `save` would write it, apart from its ending. So `b 6`, `B +6`, a blank line and a byte-order mark are all refused. If one of the first five lines is missing, that's the bad line.
 - In a saved game, the computer's moves needn't be the ones that it would choose, but it may topple the pile only when it's cornered.
 - A saved seed or count of take-backs has to fit in a signed 64-bit number. Only an edited file can bring the count to that limit, and there it stays.

@@ -48,6 +48,19 @@ safe range of offsets for each book.
   you no safe move has won.
 - After the last screen you can still `undo`, even a collapse. That screen counts your take-backs.
 
+A saved game is a short text file, with the setup and then both players' moves:
+
+    Books Over the Edge
+    seed 1
+    rival easy
+    seat first
+    take-backs 0
+    B 6
+    slip A 1 -2
+
+`--resume` plays those moves again by the rules, and can't be used with the other options. If it
+refuses the file, it names the first bad line and exits with 2.
+
 ## What's proved
 
 - The pile is judged to stand exactly when, at every level, the center of weight is over the support,
@@ -61,7 +74,7 @@ safe range of offsets for each book.
   that fails.
 - No game is lost with a book in thin air: in a pile that falls, too, every book shares some of its
   length with what's below it.
-- A refused move changes nothing, and nor does any line that isn't read as a move.
+- A refused move changes nothing, and nor does any line that isn't read as a move or as `undo`.
 - The move that's played or tried is the one that was read from the line, and only the rules can
   refuse it.
 - A safe move on top scores what it adds to the record, and a slip scores nothing and uses up one
@@ -73,12 +86,21 @@ safe range of offsets for each book.
   distance into whole centimeters and a fraction loses nothing.
 - The computer always comes to a move, and the game accepts it, even if the computer is cornered.
   It's a safe move whenever there is one, and doesn't depend on any book after the next three.
+- At all times, even after `undo` or `--resume`, the game is exactly what the moves that stand made
+  of the deal. The rules accepted each of those moves, and the computer never passed up a safe move
+  for an unsafe one. So no file can start any other kind of game.
+- An `undo` removes the last move that a person made, with any reply by the computer, and adds one
+  take-back, up to the largest 64-bit count. It does nothing just when no person's move is left.
+- A resumed game has one move for each line after the fifth, which would be written as that line is.
+- A file is changed only for a line that's read as `save`, so resuming changes none. It's replaced
+  whole, and only if it was seen to be missing or to have `Books Over the Edge` as its first line.
 - The program never panics: no sum overflows, and no index is out of range.
-- The program never asks for more than 8 KB of input at once, however long a line is.
+- The program never asks for more than 8 KB of standard input at once, however long a line is.
 
 The proofs are about the game's numbers, for piles of up to 13 books, and no game is able to build a
 taller one. They take the claims of Stet's own libraries as given. They don't rule out running out of
-memory, or being unable to print.
+memory, or being unable to print. Nor do they cover another program that changes a file between the
+check of its first line and its replacement.
 
 ## What's only tested
 
@@ -89,6 +111,12 @@ memory, or being unable to print.
   printed range at its ends and just beyond them.
 - **Reading commands and options,** dropping a line that's too long, which reason a refusal gives,
   and the exit codes.
+- **What a save holds,** that a saved game resumes as it was, how a file's first five lines are read,
+  and which line is named as bad. The file is compared with the game after random moves and
+  take-backs, and after whole games.
+- **That a save which fails or is cut off leaves a whole game.** A simulated disk fills up, fails or
+  loses power at each step, and two games are saved to one file at once.
+- **What can be typed after the last screen.**
 - **Who's asked to move:** that the computer takes just its own turns, and plays the move it chose.
 - **The deal:** which books come, and how their lengths grow.
 - **How well the computer plays,** how far it looks ahead, and how it breaks ties.
