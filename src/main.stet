@@ -97,6 +97,7 @@ fn obey(edit duel: Duel, line: Str, names: Names) -> Progress {
   // nothing.
   claim if fails or result is :still_thinking | :left { identical(duel, old duel) }
   claim if succeeds and result is :took_back { command.parse returned :undo }
+  claim Duel.undo.calls.size == if command.parse returned :undo { 1 } else { 0 }
   claim if succeeds { (result is :moved) == (command.parse returned :play(_)) }
 
   // The move that's played or tried is the one that was read, in the game as it stands.
