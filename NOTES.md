@@ -1,7 +1,7 @@
 # Notes
 
 ## Open questions
-- Should `--resume` take a move that was edited by hand into a spelling that only the prompt takes, such as `b +6`? The ticket says that moves are "written as in `moves`", so for now it's refused.
+- What should Pip do when nothing is safe on top, but a slip is? The ticket says that it "shouldn't bother with slips", but it isn't cornered there, and toppling the pile would break rule 6. So for now it slips, just in that case, and picks the slip as simply as it can (see below).
 
 ## Rules that must always hold
 1. The stack stands exactly when, at every level, the center of weight of that book and all above it lies over the support. Nothing is rounded.
@@ -14,6 +14,7 @@
 8. After `undo` or `--resume`, the game is exactly what the moves that stand made it: pile, cart, books to come, record, points, slips and whose turn it is.
 9. Saving never harms a file that isn't a saved game, and a save that fails or is cut off leaves the earlier one whole.
 10. No file, however it was edited, gets me a game that the rules don't allow.
+11. Whenever Pip can score safely, it scores the most that's on offer.
 
 ## Other rules
 - A center of weight that's exactly on the end of its support stands.
@@ -29,14 +30,16 @@
 - A margin is shown rounded down to 0.1 cm, and as 0 only when it's exactly 0. A collapse gives its distance as an exact fraction.
 - The side view has one column for each centimeter, or a coarser scale if it needs that to fit in 80 columns. At any scale, an `o` is drawn over its support just when that level holds, even if that takes it one column from its true place.
 - A book is drawn as light up to 300 g, middling up to 600 g, and heavy above that.
-- The computer weighs 1, 2 or 4 turns, by its skill, and after its own move considers only the two ends of each safe range. It never plays at random.
-- The computer doesn't give up points to leave narrow ranges. Narrowness only breaks ties: among moves that look equally good, it leaves the fewest safe offsets on top.
+- Pip goes by the safe ranges on the cart, and doesn't care what it leaves me. If a book can score, it takes the one that scores most, or the first of A, B and C that scores that much, at the front end of its range. Otherwise it takes the first book that has a range, and puts it in the middle. Of two middle offsets, it takes the lower, so `-4 to +3` gives -1.
+- Pip slips only when nothing is safe on top. It then takes the first safe range that `slips` would list, which is at the highest level that has one, and goes to its middle in the same way.
+- Miss Dewey weighs 2 turns and Mr. Borges 4, and after their own move they consider only the two ends of each safe range. No rival plays at random.
+- Those two don't give up points to leave narrow ranges. Narrowness only breaks ties: among moves that look equally good, they leave the fewest safe offsets on top.
 - A line of more than 4,096 bytes, counting its ending, is one mistake, and no part of it is played.
 - Quitting, or the end of the input, exits with 0. It leaves an unfinished game without a winner, and after the last screen it prints nothing more. Input that can't be read exits with 2. If output can't be written, the game carries on, and then says so and exits with 101, but a closed pipe ends it at once with 141. Nothing is saved except by `save`.
 - `undo` takes back the last move that a person made, with any reply by the computer. Each one that works is one take-back, and the last screen counts them if there were any.
 - After the last screen, only `undo`, `moves`, `save`, `look`, `help` and `quit` work. Any other line, even one that's too long, gets "The game is over."
 - `save` replaces a file, of any size, only if its first line is `Books Over the Edge`. An empty file, a pipe or a device isn't a saved game. A folder, a file that can't be read, or a name that isn't UTF-8 gets "Couldn't save the game."
 - If the disk fails at the very end of a save, the reply is "Couldn't save the game." though the file may hold the new game, whole, in place of the earlier one. A save also fails if another one changes the file meanwhile.
-- `--resume` takes each line only as `save` would write it, apart from its ending. So `b 6`, `B +6`, a blank line and a byte-order mark are all refused. If one of the first five lines is missing, that's the bad line.
-- In a saved game, the computer's moves needn't be the ones that it would choose, but it may topple the pile only when it's cornered.
+- `--resume` takes each line only as `save` would write it, apart from its ending. It's meant to be that strict, so `b 6`, `B +6`, a blank line and a byte-order mark are all refused. If one of the first five lines is missing, that's the bad line.
+- In a saved game, the computer's moves needn't be the ones that it would choose, so Pip's may be any slips that the rules allow. But the computer may topple the pile only when it's cornered.
 - A saved seed or count of take-backs has to fit in a signed 64-bit number. Only an edited file can bring the count to that limit, and there it stays.
