@@ -1,4 +1,5 @@
 import ./books { Volume }
+import ./command
 import ./game { Player, books_in_sight }
 
 const light = Volume { title: :haiku, length: 20 }
@@ -93,4 +94,26 @@ test "a higher skill wins most games, from either seat" {
   }
 
   expect wins > 10 and wins > 2 * losses
+}
+
+// A game for each seed from 0. Miss Dewey opens the even ones, and Mr. Borges the odd ones.
+const recorded_games: List<Text> = [
+  "C 6, B -1, B 7, slip A 2 5, A 8, slip A 4 7, A 10, A 15, C -3, A 11, B 5, B 15",
+  "B 6, B 7, A 4, A 8, A 10, C -3, slip A 7 5, slip B 8 3, slip B 9 10, B 11, B 13, B 15",
+  "C 6, A -2, slip B 2 5, slip A 4 2, A 7, A 9, slip A 5 5, A 11, A 13, slip A 6 9, B 6, B 14",
+  "B 4, B 6, B 9, C -4, slip A 3 6, slip A 6 8, slip A 7 9, slip A 8 9, A 6",
+  "C 6, A -1, A 7, A 8, B -5, A 4, slip B 6 2, B 9, slip B 7 9, A 7, A 10, A 13",
+  "C 6, A -3, slip C 2 0, slip A 1 -4, slip A 5 4, A 8, C 6, C 10, A 6, A 12, B 2, A 11",
+]
+
+test "Miss Dewey and Mr. Borges play their recorded games move for move" {
+  seed = each(0..recorded_games.size)
+  var game = Game.dealt(seed), moves = List<Text>()
+  while game.ending is none {
+    move = choose(game, if (seed + moves.size) % 2 == 0 { :normal } else { :hard })
+    moves.push(command.written(move, game))
+    game.play(move)
+  }
+
+  expect moves.join(", ") == recorded_games[seed]
 }

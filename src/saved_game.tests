@@ -71,6 +71,15 @@ test "the computer's moves are played as written, and not chosen again" {
   expect encode(decode(saved)) == saved
 }
 
+test "Pip's slips are played as written, even where it had a safe move on top" {
+  moves = "A -2\nslip A 1 -3\nC 1\nC 7\nB -3\nB 8\nC -5\nslip B 8 5\nA 3\n"
+  saved = file_of(18, "easy", moves: moves)
+  duel = decode(saved)
+  expect encode(duel) == saved
+  expect duel.turns[1].before.has_safe_offset(2)
+  expect duel.game.second.slips_left == 0 and duel.game.second.points == 3
+}
+
 test "the count of take-backs can't overflow" {
   var duel = decode(good.replace("take-backs 0", "take-backs 9223372036854775806"))
   for _ in 0..2 {
