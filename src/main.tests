@@ -658,8 +658,12 @@ test "whole games against each rival, from either seat, satisfy the referee" wit
 // The seeds were found by search. If the computer's play changes, this may need new ones.
 test "a cornered computer topples the pile and loses" with scenarios {
   set_time_limit(120s)
-  level = each("easy", "normal", "hard")
-  (person, seed) = each((Player.second, 3), (Player.first, 9))
+  (level, person, seed) = each(
+    ("easy", Player.second, 19),
+    ("easy", Player.first, 39),
+    (each("normal", "hard"), Player.second, 3),
+    (each("normal", "hard"), Player.first, 9),
+  )
   with_tool(() => {
     expect play_to_the_end(level, person, seed, :cunning) == :computer_cornered
   })

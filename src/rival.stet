@@ -1,12 +1,14 @@
-// The computer's play. It looks a few turns ahead for points and for traps, and among moves that
-// look equally good, it takes the one that leaves the narrowest safe ranges.
+// The computer's play. Unless it's the beginner, it looks a few turns ahead for points and for
+// traps, and among moves that look equally good, it takes the one that leaves the narrowest safe
+// ranges.
 import ./balance { Offset }
+import ./beginner
 import ./game { Game, Move, Slot, is_accepted, is_allowed, is_safe }
 
 // `horizon` counts the turns that it weighs, including its own. With more than 4, it would be
-// drafting the blanks that stand for books out of sight.
-pub table Skill | librarian: Str | horizon: Int {
-  easy          | "Pip"          | 1
+// drafting the blanks that stand for books out of sight. The beginner weighs none.
+pub table Skill | librarian: Str | horizon: Int? {
+  easy          | "Pip"          | none
   normal        | "Miss Dewey"   | 2
   hard          | "Mr. Borges"   | 4
 }
@@ -101,8 +103,8 @@ fn room(game: Game) -> Int {
   Slot.all.sum(slot => game.safe_offsets(slot, game.pile.size).count())
 }
 
-fn best_of(game: Game, moves: [Move], skill: Skill) -> Move {
-  require not moves.is_empty()
+fn best_of(game: Game, moves: [Move], horizon: Int) -> Move {
+  require not moves.is_empty(), 1 <= horizon <= 4
   proved require every move in moves { is_safe(game, move) }
   claim moves.has(result)
 
@@ -111,7 +113,7 @@ fn best_of(game: Game, moves: [Move], skill: Skill) -> Move {
   order = List.filled_by(moves.size, index => index).sorted_by(index => rooms[index])
   var chosen = 0, best = -2 * victory
   for index in order {
-    lead = -outlook(after(game, moves[index]), skill.horizon - 1, -2 * victory, -best)
+    lead = -outlook(after(game, moves[index]), horizon - 1, -2 * victory, -best)
     if lead > best {
       chosen = index
       best = lead
@@ -139,8 +141,9 @@ pub fn choose(game: Game, skill: Skill) -> Move {
   }
 
   seen = game.as_seen()
+  horizon = skill.horizon else return beginner.choose(seen) else last_resort(seen)
   moves = safe_moves(seen)
-  if moves.is_empty() { last_resort(seen) } else { best_of(seen, moves, skill) }
+  if moves.is_empty() { last_resort(seen) } else { best_of(seen, moves, horizon) }
 }
 
 // Two games that differ only in the books after the next three get the same move.

@@ -19,11 +19,11 @@ test "it takes the most points on the last turn" {
   expect choose(game, each(Skill.all)) == Move { slot: :b, level: 1, offset: 10 }
 }
 
-test "with no points to be had, it leaves the narrowest ranges" {
+test "with no points to be had, a rival that looks ahead leaves the narrowest ranges" {
   game = Game.new([heavy; 3], [heavy, heavy])
   rooms = safe_moves(game).map(move => room(after(game, move)))
   expect rooms.min() != rooms.max()
-  expect room(after(game, choose(game, each(Skill.all)))) == rooms.min()
+  expect room(after(game, choose(game, each(Skill.normal, Skill.hard)))) == rooms.min()
 }
 
 test "when it's cornered, it plays a move that brings the pile down" {
@@ -49,10 +49,11 @@ fn plain_outlook(game: Game, turns: Int) -> Int {
 }
 
 test "pruning doesn't change the search's answer" {
+  skill = each(Skill.easy, Skill.normal)
   var game = Game.dealt(each(0..4))
   while game.ending is none {
     expect outlook(game, 3, -2 * victory, 2 * victory) == plain_outlook(game, 3)
-    game.play(choose(game, :easy))
+    game.play(choose(game, skill))
   }
 }
 
@@ -66,9 +67,9 @@ test "it doesn't peek at books that the players can't see" {
 fn plain_room(game: Game) -> Int { safe_moves(game).count(move => move.level == game.pile.size) }
 
 // This looks at the real books, so it also shows that the search never gets as far as a blank.
-test "on every turn, it takes the best lead, and among those the least room for the rival" {
+test "on every turn, the search takes the best lead, and among those the least room for the rival" {
   set_time_limit(120s)
-  (skill, turns) = each((Skill.easy, 1), (Skill.normal, 2), (Skill.hard, 4))
+  (skill, turns) = each((Skill.normal, 2), (Skill.hard, 4))
   var game = Game.dealt(each(0..4))
   while game.ending is none {
     move = choose(game, skill)

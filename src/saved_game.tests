@@ -1,6 +1,6 @@
 import random
 import ./game { Slot }
-import ./rival
+import ./rival { Skill }
 
 fn file_of(seed: Int, rival_name: Str, seat: Str = "first", moves: Str = "") -> Text {
   "Books Over the Edge\nseed {seed}\nrival {rival_name}\nseat {seat}\ntake-backs 0\n{moves}"
@@ -104,6 +104,7 @@ fn wild_move(game: Game, edit rng: random.Rng) -> Move {
 // The model is just a list of moves, which is played again from the deal after every step.
 test "through moves, take-backs and saves, a game is what the moves that stand made it" {
   (opponent, seat, seed) = (each(Rival.easy, Rival.human), each(Player.all), each(0..10))
+  skill = each(Skill.easy, Skill.normal)  // The second makes far more slips.
   var duel = Duel.new(Setup { seed, rival: opponent, seat }), rng = random.new(seed)
   var moves = List<Move>(), take_backs = 0
   for _ in 0..100 {
@@ -120,7 +121,7 @@ test "through moves, take-backs and saves, a game is what the moves that stand m
       }
     } else if duel.game.ending is none {
       is_wild = step <= 4 and duel.computer_to_move() is none
-      move = if is_wild { wild_move(duel.game, edit rng) } else { rival.choose(duel.game, :easy) }
+      move = if is_wild { wild_move(duel.game, edit rng) } else { rival.choose(duel.game, skill) }
       duel.play(move) catch _ { continue }
       moves.push(move)
     }
