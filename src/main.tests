@@ -669,6 +669,14 @@ test "a cornered computer topples the pile and loses" with scenarios {
   })
 }
 
+test "Pip slips a book when nothing else is safe, and that game can be resumed" with scenarios {
+  with_tool(() => {
+    output = output_of("--seed 97 --rival easy", "B -1\nA -4\nslip C 4 -7\nsave duel.txt\n")
+    expect output.contains("\nPip slipped \"Anvils in Color\" under level 4, at +5.\n\nTurn 7")
+    expect output_of("--resume duel.txt", "").contains("6. Pip: slip A 4 5\n\nTurn 7")
+  })
+}
+
 // Whole sessions of taking moves back, saving and resuming, as the owner gave them.
 
 // What's said in reply to these lines, which have "; " between them. It leaves out the prompts, the

@@ -158,12 +158,35 @@ fn Referee.expect_thinking(edit self, move: Move) {
   @expect_prompt()
 }
 
+// Every safe move, in the order that the cart and then `slips` show them.
+fn Referee.safe_moves(self) -> List<Move> {
+  var moves = List<Move>()
+  for level in reverse 0..=@pile.size {
+    for slot in Slot.all {
+      for offset in @safe_offsets(slot, level) { moves.push(Move { slot, level, offset }) }
+    }
+  }
+
+  moves
+}
+
+// Returns none if Pip is cornered.
+fn Referee.pips_move(self) -> Move? {
+  moves = @safe_moves()
+  farthest = try moves.map(move => move.offset).max()
+  if farthest > @record() { return moves.first_where(move => move.offset == farthest) }
+
+  range = moves.filter(move => move.slot == moves[0].slot and move.level == moves[0].level)
+  range[(range.size - 1) / 2]
+}
+
 // Returns whether the pile still stands.
 fn Referee.expect_move(edit self, move: Move) -> Bool {
   is_cornered = @is_cornered()
   pile = @pile_after(move)
   stands = physics.highest_failure(pile) is none
   if @seats[@mover].is_computer { expect stands or is_cornered }
+  if @seats[@mover].name == "Pip" and not is_cornered { expect move == @pips_move() }
 
   who = "{if is_cornered { "Cornered! " } else { "" }}{@seats[@mover].name}"
   title = "\"{@cart[Int(move.slot)].title.text}\""
