@@ -2,8 +2,8 @@
 // traps, and among moves that look equally good, it takes the one that leaves the narrowest safe
 // ranges.
 import ./balance { Offset }
-import ./beginner
-import ./game { Game, Move, Slot, is_accepted, is_allowed, is_safe }
+import ./beginner { can_score, is_in_first_range, is_in_the_middle, scores_most }
+import ./game { Game, Move, Slot, is_accepted, is_allowed, is_safe, safe_is_accepted }
 
 // `horizon` counts the turns that it weighs, including its own. With more than 4, it would be
 // drafting the blanks that stand for books out of sight. The beginner weighs none.
@@ -135,10 +135,19 @@ pub fn choose(game: Game, skill: Skill) -> Move {
   require game.ending is none
   claim terminates
   claim is_allowed(game, result)
-  claim is_accepted(game, result)  // Even if it's cornered.
+  claim is_accepted(game, result) by { safe_is_accepted(game, result) }  // Even if it's cornered.
   claim every move: Move {
     if is_safe(game, move) { is_safe(game, result) }
   }
+
+  // Pip takes the most points on offer, or else the middle of the first safe range.
+  claim if skill is :easy and can_score(game) { scores_most(game, result) }
+  claim if skill is :easy and not can_score(game) and is_safe(game, result) {
+    is_in_first_range(game, result) and is_in_the_middle(game, result)
+  }
+
+  // It never spends a slip that it could do without.
+  claim if skill is :easy and game.is_slip(result) { not game.has_safe_offset(game.pile.size) }
 
   seen = game.as_seen()
   horizon = skill.horizon else return beginner.choose(seen) else last_resort(seen)
