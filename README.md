@@ -48,6 +48,10 @@ safe range of offsets for each book.
   you no safe move has won.
 - After the last screen you can still `undo`, even a collapse. That screen counts your take-backs.
 
+Pip, the easy rival, is a beginner. It takes the most points that the cart offers, or else puts the
+first book that's safe in the middle of its range. It only slips a book when nothing is safe on top.
+Miss Dewey (normal) and Mr. Borges (hard) look ahead, and try to leave you little room.
+
 A saved game is a short text file, with the setup and then both players' moves:
 
     Books Over the Edge
@@ -86,6 +90,9 @@ refuses the file, it names the first bad line and exits with 2.
   distance into whole centimeters and a fraction loses nothing.
 - The computer always comes to a move, and the game accepts it, even if the computer is cornered.
   It's a safe move whenever there is one, and doesn't depend on any book after the next three.
+- Whenever Pip can score safely, it chooses the move that scores most, with the first book that
+  scores that much. Otherwise it chooses the middle of the first safe range, or the lower of two
+  middles. It chooses a slip only when nothing is safe on top, and then at the highest safe level.
 - At all times, even after `undo` or `--resume`, the game is exactly what the moves that stand made
   of the deal. The rules accepted each of those moves, and the computer never passed up a safe move
   for an unsafe one. So no file can start any other kind of game.
@@ -106,9 +113,9 @@ check of its first line and its replacement.
 
 - **All that's printed,** from the numbers to the text and the picture. A referee with its own
   arithmetic (src/referee.tests and src/physics.tests) checks each line of whole games against every
-  rival, from either seat, including games in which the computer is cornered. The side view, and a
-  collapse's level, side and distance, are also checked on generated piles. Another test tries every
-  printed range at its ends and just beyond them.
+  rival, from either seat, including games in which the computer is cornered, and works out Pip's
+  safe moves for itself. The side view, and a collapse's level, side and distance, are also checked
+  on generated piles. Another test tries every printed range at its ends and just beyond them.
 - **Reading commands and options,** dropping a line that's too long, which reason a refusal gives,
   and the exit codes.
 - **What a save holds,** that a saved game resumes as it was, how a file's first five lines are read,
@@ -119,4 +126,5 @@ check of its first line and its replacement.
 - **What can be typed after the last screen.**
 - **Who's asked to move:** that the computer takes just its own turns, and plays the move it chose.
 - **The deal:** which books come, and how their lengths grow.
-- **How well the computer plays,** how far it looks ahead, and how it breaks ties.
+- **How well the computer plays,** how far Miss Dewey and Mr. Borges look ahead, and how they break
+  ties. Six games between those two are recorded move for move.
