@@ -38,7 +38,7 @@ safe range of offsets for each book.
 | `slips` | list the safe ranges for slips |
 | `undo` | take back your last move, with the computer's reply |
 | `moves` | list the moves so far |
-| `save duel.txt` | keep the game in that file, unless it already holds something else |
+| `save duel.txt` | keep the game in that file, in place of any game that was saved there |
 | `look`, `help`, `quit` | see the pile again, read the rules, or stop |
 
 - A book on top that beats the record scores a point for each centimeter that it adds.
@@ -63,51 +63,66 @@ A saved game is a short text file, with the setup and then both players' moves:
     slip A 1 -2
 
 `--resume` plays those moves again by the rules, and can't be used with the other options. If it
-refuses the file, it names the first bad line and exits with 2.
+refuses the file, it says why, naming any bad line that it came to, and exits with 2.
 
 ## What's proved
 
-- The pile is judged to stand exactly when, at every level, the center of weight is over the support,
-  with nothing rounded. In a pile that stands, every book shares some of its length with the one
-  below it, or the table.
-- A safe range holds just the offsets that are allowed and that stand, and a player is found to be
-  cornered just when no move is safe.
-- A safe move is always accepted and never falls. A move is refused just when it isn't allowed, or
-  the book would share no length with what's below it or with the book directly above it. Any other
-  unsafe move topples the pile and loses, and the level that the game records is the highest one
-  that fails.
-- No game is lost with a book in thin air: in a pile that falls, too, every book shares some of its
-  length with what's below it.
-- A refused move changes nothing, and nor does any line that isn't read as a move or as `undo`.
-- The move that's played or tried is the one that was read from the line, and only the rules can
-  refuse it.
-- A safe move on top scores what it adds to the record, and a slip scores nothing and uses up one
-  slip. The record is the pile's overhang.
-- The players start with no points and two slips, and take turns. After a safe move, the next book
-  takes the drafted one's place, and the rest of the cart stays as it was. Unless the pile falls, the
-  game ends after just 12 turns, and the higher score wins.
-- Each margin is worked out as an exact fraction. Its tenths are rounded down, and splitting a
-  distance into whole centimeters and a fraction loses nothing.
-- The computer always comes to a move, and the game accepts it, even if the computer is cornered.
-  It's a safe move whenever there is one, and doesn't depend on any book after the next three.
-- Whenever Pip can score safely, it chooses the move that scores most, with the first book that
-  scores that much. Otherwise it chooses the middle of the first safe range, or the lower of two
-  middles. It chooses a slip only when nothing is safe on top, and then at the highest safe level.
-- At all times, even after `undo` or `--resume`, the game is exactly what the moves that stand made
-  of the deal. The rules accepted each of those moves, and the computer never passed up a safe move
-  for an unsafe one. So no file can start any other kind of game.
-- An `undo` removes the last move that a person made, with any reply by the computer, and adds one
-  take-back, up to the largest 64-bit count. It does nothing just when no person's move is left.
-- A resumed game has one move for each line after the fifth, which would be written as that line is.
-- A file is changed only for a line that's read as `save`, so resuming changes none. It's replaced
-  whole, and only if it was seen to be missing or to have `Books Over the Edge` as its first line.
-- The program never panics: no sum overflows, and no index is out of range.
-- The program never asks for more than 8 KB of standard input at once, however long a line is.
+**Balance**
 
-The proofs are about the game's numbers, for piles of up to 13 books, and no game is able to build a
-taller one. They take the claims of Stet's own libraries as given. They don't rule out running out of
-memory, or being unable to print. Nor do they cover another program that changes a file between the
-check of its first line and its replacement.
+- The pile is judged to stand exactly when, at every level, the center of weight is over the support,
+  with nothing rounded.
+- A safe range holds just the offsets that are allowed and that stand. A player is found to be
+  cornered just when no move is safe.
+- No book is ever in thin air, even in a pile that falls. Each shares some of its length with the
+  book below it, or the table.
+- Margins are worked out exactly, and rounding one to tenths never makes it wider.
+
+**Moves and points**
+
+- A safe move is always accepted and never falls.
+- A move is refused just when the rules don't allow it, or the book would miss what's below it or the
+  book directly above it.
+- Any other unsafe move topples the pile and loses. The level that's blamed is the highest that fails.
+- Once a line is read as a move, that's the move that's played or tried, and only the rules can refuse
+  it. Nothing that you type changes the game, except an accepted move or `undo`.
+- A safe move on top scores what it adds to the record, which is the pile's overhang. A slip scores
+  nothing and uses up one slip.
+- The players start with no points and two slips, and take turns. After a safe move, the next book
+  takes the drafted one's place, and the rest of the cart stays as it was.
+- Unless the pile falls, the game ends after exactly 12 turns, and the higher score wins.
+
+**The computer**
+
+- It always chooses a move that the game accepts, even when it's cornered, and a safe one if there is
+  one. Its choice doesn't depend on any book after the next three.
+- Whenever Pip can score safely, it chooses the move that scores most. In a tie, it takes the first of
+  A, B and C.
+- Otherwise Pip takes the first book that's safe on top, and chooses the middle of its range, or the
+  lower of two middles. Only if nothing is safe on top does it slip a book, in the same way, at the
+  highest level where one is safe.
+
+**Take-backs and saved games**
+
+- Even after `undo` or `--resume`, and however a file was edited, the game is exactly what you'd get
+  by playing its moves from the start. The rules accept each of them, and in none does the computer
+  topple the pile while it has a safe move.
+- `undo` removes the last move that a person made, with any reply by the computer, and counts one
+  take-back. If no person's move is left, it does nothing.
+- A resumed game has one move for each line that's read after the fifth, and `save` would write that
+  move as the same line. This doesn't show that the file is complete: one that was cut short can
+  resume as a different game.
+- Only `save` changes a file. It never writes over part of one, and replaces one only if its first
+  line is `Books Over the Edge`. That line is all that's checked, so your own notes would be replaced
+  if they began with it. So would a file that another program put there just after the check.
+
+**The program**
+
+- It never crashes from a mistake of its own, such as a sum that overflows. It could still run out of
+  memory, or be unable to print.
+- It takes what you type in pieces of at most 8 KB, however long a line is.
+
+The proofs are about the game's numbers, and not how they're shown. They cover every pile that a game
+can build, and take the claims of Stet's own libraries as given.
 
 ## What's only tested
 
@@ -118,13 +133,14 @@ check of its first line and its replacement.
   on generated piles. Another test tries every printed range at its ends and just beyond them.
 - **Reading commands and options,** dropping a line that's too long, which reason a refusal gives,
   and the exit codes.
-- **What a save holds,** that a saved game resumes as it was, how a file's first five lines are read,
-  and which line is named as bad. The file is compared with the game after random moves and
-  take-backs, and after whole games.
+- **What a save holds,** that it goes to the file that you named, and that it resumes as it was. Also
+  how a file is split into lines, how its first five are read, and which line is named as bad. The
+  file is compared with the game after random moves and take-backs, and after whole games.
 - **That a save which fails or is cut off leaves a whole game.** A simulated disk fills up, fails or
   loses power at each step, and two games are saved to one file at once.
 - **What can be typed after the last screen.**
-- **Who's asked to move:** that the computer takes just its own turns, and plays the move it chose.
+- **Who's asked to move:** that the computer takes just its own turns, plays as the rival that you
+  picked, and makes the move that it chose.
 - **The deal:** which books come, and how their lengths grow.
 - **How well the computer plays,** how far Miss Dewey and Mr. Borges look ahead, and how they break
   ties. Six games between those two are recorded move for move.
