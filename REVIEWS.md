@@ -37,3 +37,51 @@ Each of these follows a ticket, or is a gap that README.md or NOTES.md names. Wo
 4. **Pip still slips when nothing is safe on top,** which is the open question in NOTES.md. With
    `--seed 2 --rival easy`, type `slip B 1 1` and `slip A 1 -1`, and Pip answers `slip A 4 6`. That was
    306 of its 12,722 moves in the 4,000 games. Its only other choice there is to topple the pile.
+
+## 2027-01-09, at 236cf9f (a second look at the same code)
+
+**One small bug, which a player is very unlikely to meet.** None was found in play.
+
+### The bug
+**A failed save to a name such as `/dev/fd/3` empties the earlier file, if it has over 4,096 bytes.**
+
+    (echo 'Books Over the Edge'; seq 2000) > big
+    (ulimit -f 0; echo 'save /dev/fd/3' | tmp/main --seed 1 3< big) | tail -n 3
+    wc -c big
+
+- **Right answer:** "Couldn't save the game.", and `big` keeps its 8,913 bytes. Rule 9 in NOTES.md
+  says that a save which fails leaves the earlier one whole, and `save` takes `big` for a saved game.
+- **What it did:** it printed "Couldn't save the game.", and left `big` with 0 bytes. A write that
+  failed for a full disk did the same. This name is written in place, so README.md's "It never writes
+  over part of one" promises too much for it.
+- **How far it goes:** the file stayed whole when it was named as `big`, as `/proc/self/fd/3` or by a
+  link, or was small, or had another first line. The game never writes a file this large, and
+  `--resume` refuses one, so no game that could be resumed is lost.
+
+### What was tried
+All of it ran on the built program, and was chosen because the review above doesn't list it.
+- **Mr. Borges.** His move matched a separate search with no pruning, and its tie-break on room, in
+  3,158 positions. In 1,046 positions from the last three turns, a search of every safe move showed
+  that he never gave away a win or a draw.
+- **Whether the rivals rank as they should,** over 200 games each, from both seats. A player who takes
+  the points on offer, and otherwise plays safely at random, beat Pip 124 times (the ticket reports 55
+  for the old Pip). Miss Dewey beat Pip 188 times, and Mr. Borges beat her 127 times.
+- **Extreme piles.** A search for the widest games reached -41 and +42 cm. Its 120 games stood, and
+  with 20,000 pictures from `try`, no line was over 80 columns.
+- **Failing saves.** 1,336 runs put one of six errors, an interrupt or a hangup into each file call of
+  a save, over no file, a saved game and notes, small and large. The file was always the old one or
+  the new one, whole, and notes were never touched. Some runs left a hidden temporary file.
+- **Permissions and paths.** Files and folders that can't be read or written, hard, dangling and
+  looping links, `..` through a link, NUL in a name, names of 255 and 256 bytes, files that are
+  locked by `flock`, and saving over the game's own input or output.
+- **Options.** Signed, padded, repeated and misspelled ones, and `--resume` from pipes and odd names.
+- **The terminal.** Eleven minutes idle, stop and continue, Ctrl-C, Ctrl-D in the middle of a line,
+  paused output, input and output that don't block, and input that's closed or already partly read.
+
+### For the owner to decide
+The four points above still stand. One more follows the ticket, and loses nothing:
+
+5. **`save` doesn't read a name as the shell does, though `--resume` is typed in a shell.**
+   `save ~/duel.txt` gets "Couldn't save the game.", with no reason. `save "my game"` says "Saved."
+   but keeps the quotes in the name, so `--resume "my game"` finds no such file. Should `save`
+   understand `~` and quotes, or name the file that it wrote?
