@@ -47,3 +47,15 @@ expect_reply notes "$left_alone"
 rm notes
 expect_reply large 'Saved.'
 cmp large duel.txt
+
+# Saves to $1 when no file can grow, and expects the reply $2. The file `earlier` is open as
+# descriptor 3 and its folder as 4, and it has to stay as it was.
+expect_kept() {
+  cp earlier before
+  (ulimit -f 0; echo "save $1" | "$PROGRAM" --seed 1 3< earlier 4< . 2>&1) | cat > out
+  cmp before earlier || { echo "save $1 changed the file"; exit 1; }
+  grep -qxF -- "$2" out || { echo "save $1: expected '$2', but got:"; tail -n 4 out; exit 1; }
+}
+
+(echo 'Books Over the Edge'; seq 2000) > earlier
+expect_kept /dev/fd/3 "$left_alone"
