@@ -22,8 +22,11 @@ pub fn save(name: Str, duel: Duel) {
 }
 
 fn replace_game(path: Path, text: Str) {
-  // Nothing is written in place, and a file is only replaced once its heading has been seen.
-  claim never uses files except [files.read, Snapshot.replace_if_unchanged, io.save]
+  // The only write is one that puts a whole file in place, or else refuses. Even `io.save` would
+  // write directly to a name such as /dev/fd/3.
+  claim never uses files except [files.read, Snapshot.replace_if_unchanged]
+
+  // A file is only replaced once its heading has been seen.
   claim before Snapshot.replace_if_unchanged(seen, target, _) {
     any file_changes.snapshot(source, _) returned read {
       source == target and identical(read, seen)

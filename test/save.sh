@@ -57,5 +57,12 @@ expect_kept() {
   grep -qxF -- "$2" out || { echo "save $1: expected '$2', but got:"; tail -n 4 out; exit 1; }
 }
 
-(echo 'Books Over the Edge'; seq 2000) > earlier
-expect_kept /dev/fd/3 "$left_alone"
+# Whatever name leads to a file, a save that fails leaves it whole.
+ln -s /dev/fd/3 link
+for name in earlier /dev/fd/3 //dev/./fd/3 /dev/fd/4/earlier /proc/self/fd/3 "/dev/..$PWD/earlier" link
+do
+  (echo 'Books Over the Edge'; seq 2000) > earlier
+  expect_kept "$name" "$left_alone"
+  cp duel.txt earlier
+  expect_kept "$name" "Couldn't save the game."
+done
