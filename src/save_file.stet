@@ -3,7 +3,7 @@ import file_changes { Snapshot }
 import io
 import system
 import ./duel { Duel }
-import ./saved_game { has_heading, heading, max_bytes }
+import ./saved_game { has_heading, max_bytes }
 
 pub table Unsaved | message: Str {
   other_file      | "That file isn't a saved game, so I left it alone."
@@ -33,23 +33,11 @@ fn replace_game(path: Path, text: Str) {
     } and if seen.bytes is some(contents) { has_heading(contents) }
   }
 
-  claim before io.save(target, _, _) {
-    any io.open(source) returned _ { source == target }
-      and last io.File.read_exact(_, at, size) returned read
-      and at == 0
-      and size >= 21
-      and read is some(start)
-      and has_heading(start)
-  }
-
   // Reading a pipe or a device could wait forever, or use up what the player types.
   if io.stat(path) is some(stat) and stat.kind is not :file | :folder { fail Unsaved.other_file }
 
-  // A file of any size can begin like a saved game, so a large one is judged by just its start.
   seen = file_changes.snapshot(path, max_bytes) catch io.Error { reason: :too_large, .. } {
-    start = io.open(path).read_exact(0, heading.size + 2) else fail Unsaved.failed
-    if not has_heading(start) { fail Unsaved.other_file }
-    return io.save(path, text)
+    fail Unsaved.other_file
   }
 
   if seen.bytes is some(contents) and not has_heading(contents) { fail Unsaved.other_file }

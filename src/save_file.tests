@@ -9,7 +9,7 @@ const new_text = "Books Over the Edge\nseed 1\nrival easy\nseat first\ntake-back
 const old_text = "Books Over the Edge\nseed 2\nrival hard\nseat first\ntake-backs 0\nB 6\n"
 
 test "a file is replaced if its first line is the heading, whatever follows" {
-  rest = each("", "\n", "\r\n", "\nnonsense", "\r\n".pad_end(4077), "\r\n".pad_end(4078))
+  rest = each("", "\n", "\r\n", "\nnonsense", "\r\n".pad_end(4077))
   Fs.files["duel"] = concat(["Books Over the Edge", rest])
   save("duel", fresh)
   expect io.read_text("duel") == new_text
@@ -33,6 +33,13 @@ test "any other file is left alone, whatever its size" {
   expect io.read("notes") == contents
 }
 
+test "a file of over 4,096 bytes is left alone, however it begins" {
+  contents = old_text.pad_end(each(4097, 5000))
+  io.save("large", contents)
+  expect save("large", fresh) fails :other_file
+  expect io.read_text("large") == contents
+}
+
 test "a link is judged by the file that it leads to" {
   (contents, is_game) = each((old_text, true), ("Overdue\n", false))
   io.save("target", contents)
@@ -44,20 +51,25 @@ test "a link is judged by the file that it leads to" {
 test "a device isn't a saved game" { expect save("/dev/null", fresh) fails :other_file }
 
 test "a name that can't be saved to changes nothing" {
-  Fs.files["folder/secret"] = copy old_text.bytes
+  secret = old_text.pad_end(each(0, 5000))
+  Fs.files["folder/secret"] = copy secret.bytes
   Fs.denied = ["folder/secret"]
   expect save(
     each("folder", "folder/secret", "missing/duel", "a\u{0}b", "caf\u{fffd}"),
     fresh,
   ) fails :failed
-  expect Fs.files.keys() == ["folder/secret"] and Fs.files["folder/secret"] == old_text.bytes
+  expect Fs.files.keys() == ["folder/secret"] and Fs.files["folder/secret"] == secret.bytes
 }
 
-// A small file and a large one are replaced in different ways.
-fn earlier_save() -> Text {
-  text = old_text.pad_end(each(0, 5000))
-  io.save("duel", text)
-  text
+// Returns what the file holds, or none if this is the first save under its name.
+fn earlier_save() -> Text? {
+  if each(false, true) { return none }
+  io.save("duel", old_text)
+  old_text
+}
+
+fn saved_text() -> Text? {
+  io.read_text("duel") catch io.Error { reason: :missing, .. } { return none }
 }
 
 fn tries_to_save() -> Bool {
@@ -69,7 +81,7 @@ test "a full disk leaves the earlier save whole" {
   earlier = earlier_save()
   Fs.free_bytes = each(0, 10)
   expect save("duel", fresh) fails :failed
-  expect io.read_text("duel") == earlier
+  expect saved_text() == earlier
 }
 
 test "whichever step of a save fails, the file holds one whole game" {
@@ -78,14 +90,14 @@ test "whichever step of a save fails, the file holds one whole game" {
   Fs.failing_calls = [step]
   is_saved = tries_to_save()
   Fs.failing_calls = []
-  expect io.read_text("duel") == new_text or (not is_saved and io.read_text("duel") == earlier)
+  expect saved_text() == new_text or (not is_saved and saved_text() == earlier)
 
-  if step == 0 { expect io.read_text("duel") == earlier }
+  if step == 0 { expect saved_text() == earlier }
   if step == 60 { expect is_saved }  // So no step was left out.
 }
 
 test "a file that couldn't be looked at isn't taken for a missing one" {
-  notes = "Overdue".pad_end(each(0, 5000))
+  notes = each("Overdue", "Overdue".pad_end(5000), old_text.pad_end(5000))
   io.save("duel", notes)
   Fs.failing_calls = [each(0..20)]
   expect not tries_to_save()
@@ -98,9 +110,9 @@ test "whenever the power fails, the file holds one whole game, and it can be sav
   Disk.power_loss_after = step
   is_saved = tries_to_save()
   Disk.restart(each(0..10))
-  expect io.read_text("duel") == new_text or (not is_saved and io.read_text("duel") == earlier)
+  expect saved_text() == new_text or (not is_saved and saved_text() == earlier)
 
-  if step == 0 { expect io.read_text("duel") == earlier }
+  if step == 0 { expect saved_text() == earlier }
   if step == 20 { expect is_saved }
-  expect tries_to_save() and io.read_text("duel") == new_text
+  expect tries_to_save() and saved_text() == new_text
 }

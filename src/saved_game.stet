@@ -4,19 +4,18 @@ import ./duel { Duel, Rival, Setup, TakeBacks }
 import ./game { Game, Move, Player }
 import ./screen
 
-pub const heading = "Books Over the Edge"
+const heading = "Books Over the Edge"
 
 // A real game takes up less than 400.
 pub const max_bytes = 4096
 
-// `start` is a whole file, or at least its first `heading.size + 2` bytes.
-pub fn has_heading(start: [u8]) -> Bool {
+pub fn has_heading(contents: [u8]) -> Bool {
   claim result
-    == (start == "Books Over the Edge".bytes
-      or start.starts_with("Books Over the Edge\n")
-      or start.starts_with("Books Over the Edge\r\n"))
+    == (contents == "Books Over the Edge".bytes
+      or contents.starts_with("Books Over the Edge\n")
+      or contents.starts_with("Books Over the Edge\r\n"))
 
-  rest = start.strip_prefix(heading) else return false
+  rest = contents.strip_prefix(heading) else return false
   rest.is_empty() or rest.starts_with("\n") or rest.starts_with("\r\n")
 }
 

@@ -35,18 +35,18 @@ expect_reply pipe "$left_alone"
 expect_reply /dev/zero "$left_alone"
 expect_refusal /dev/zero
 
-# A file of 10 GB, which takes up no space, is judged by its start.
+# A file of 10 GB, which takes up no space, is left alone without being read to its end.
 echo 'Overdue' > notes
 echo 'Books Over the Edge' > large
 for name in notes large; do
   dd if=/dev/null of="$name" bs=1000000 seek=10000 2> /dev/null
   expect_refusal "$name"
+  expect_reply "$name" "$left_alone"
 done
-expect_reply notes "$left_alone"
 [ "$(head -n 1 notes)" = Overdue ]
-rm notes
-expect_reply large 'Saved.'
-cmp large duel.txt
+[ "$(head -n 1 large)" = 'Books Over the Edge' ]
+[ "$(wc -c < large)" -eq 10000000000 ]
+rm notes large
 
 # Saves to $1 when no file can grow, and expects the reply $2. The file `earlier` is open as
 # descriptor 3 and its folder as 4, and it has to stay as it was.
