@@ -389,10 +389,12 @@ test "save writes the setup and the moves that stand, and play goes on" with sce
   })
 }
 
+const left_alone = "That file isn't a saved game, so I left it alone."
+
 test "a save that isn't made says why, even after the last screen" with scenarios {
   (line, message) = each(
     ("save", "Save needs a file name, such as \"save duel.txt\"."),
-    ("save notes.txt", "That file isn't a saved game, so I left it alone."),
+    ("save notes.txt", left_alone),
     ("save missing/duel.txt", "Couldn't save the game."),
   )
   (earlier, prompt) = each(("", "Player 1 to move:"), (collapse, game_over))
@@ -405,6 +407,20 @@ test "a save that isn't made says why, even after the last screen" with scenario
 
 fn new_game(seed: Int, rival_name: Str = "normal") -> Text {
   "Books Over the Edge\nseed {seed}\nrival {rival_name}\nseat first\ntake-backs 0\n"
+}
+
+test "notes that begin with the game's title, or follow a real save, aren't saved over"
+    with scenarios {
+  notes = each(
+    "Books Over the Edge\n\nMy essay on the game\n",
+    "{new_game(2, "human")}C 6\nC 7\nTry C 13 next time\n",
+  )
+  with_tool(() => {
+    write_file("essay", notes)
+    reply = reply_to(two_players, "save essay\n")
+    expect read_file("essay") == notes
+    expect reply.starts_with("{left_alone}\nPlayer 1 to move:\n")
+  })
 }
 
 fn saves_seed(seed: Int) -> Bool {
