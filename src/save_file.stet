@@ -26,11 +26,11 @@ fn replace_game(path: Path, text: Str) {
   // write directly to a name such as /dev/fd/3.
   claim never uses files except [files.read, Snapshot.replace_if_unchanged]
 
-  // A file is only replaced once its heading has been seen.
+  // A file is only replaced once it has passed both of the checks that `load` makes.
   claim before Snapshot.replace_if_unchanged(seen, target, _) {
-    any file_changes.snapshot(source, _) returned read {
-      source == target and identical(read, seen)
-    } and if seen.bytes is some(contents) { has_heading(contents) }
+    any file_changes.snapshot(source, limit) returned read {
+      source == target and limit == 4096 and identical(read, seen)
+    } and if seen.bytes is some(contents) { saved_game.decode(contents) returned _ }
   }
 
   // Reading a pipe or a device could wait forever, or use up what the player types.
@@ -47,6 +47,11 @@ fn replace_game(path: Path, text: Str) {
 // Fails with an io.Error or a BadLine.
 pub fn load(path: Path) -> Duel {
   claim never uses files except [files.read]
+
+  // These are its only reasons to refuse a file, so it takes any that `replace_game` would replace.
+  claim if fails { io.read failed _ or saved_game.decode failed _ }
+  claim before io.read(source, limit) { source == path and limit == 4096 }
+  claim before saved_game.decode(contents) { last io.read returned read and read == contents }
 
   saved_game.decode(io.read(path, max_bytes))
 }

@@ -15,6 +15,29 @@ test "a file is replaced if its first line is the heading, whatever follows" {
   expect io.read_text("duel") == new_text
 }
 
+fn would_resume(path: Path) -> Bool {
+  _ = load(path) catch _ { return false }
+  true
+}
+
+test "however a save is edited or cut, it's replaced just when it would resume" {
+  text = each(old_text, old_text.replace("\n", "\r\n"))
+  added = each("", "1", " ", "\n", "\r", "B 7\n", "A 99\n", "My remark\n")
+  for at in 0..=text.size {
+    for rest in [text[at..], text[min(at + 1, text.size)..], ""] {
+      edited = text[..at] + added + rest
+      io.save("duel", edited)
+      if would_resume("duel") {
+        save("duel", fresh)
+        expect io.read_text("duel") == new_text
+      } else {
+        expect save("duel", fresh) fails :other_file
+        expect io.read_text("duel") == edited
+      }
+    }
+  }
+}
+
 test "any other file is left alone, whatever its size" {
   start = each(
     "",
