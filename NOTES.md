@@ -12,7 +12,7 @@
 6. The computer plays by my rules, sees only the books that I see, and never topples the stack while it has a safe move.
 7. A slip that misses the book above it, or what's below it, is never played and costs me nothing.
 8. After `undo` or `--resume`, the game is exactly what the moves that stand made it: pile, cart, books to come, record, points, slips and whose turn it is.
-9. Saving never harms a file that isn't a saved game, and a save that fails or is cut off leaves the earlier one whole. Whatever name leads to a file, it's never left empty or partly written.
+9. `save` never changes a file that `--resume` would refuse, and a save that fails or is cut off leaves the earlier one whole. Whatever name leads to a file, it's never left empty or partly written.
 10. No file, however it was edited, gets me a game that the rules don't allow.
 11. Whenever Pip can score safely, it scores the most that's on offer.
 
@@ -38,7 +38,7 @@
 - Quitting, or the end of the input, exits with 0. It leaves an unfinished game without a winner, and after the last screen it prints nothing more. Input that can't be read exits with 2. If output can't be written, the game carries on, and then says so and exits with 101, but a closed pipe ends it at once with 141. Nothing is saved except by `save`.
 - `undo` takes back the last move that a person made, with any reply by the computer. Each one that works is one take-back, and the last screen counts them if there were any.
 - After the last screen, only `undo`, `moves`, `save`, `look`, `help` and `quit` work. Any other line, even one that's too long, gets "The game is over."
-- `save` replaces a file only if it has at most 4,096 bytes and its first line is `Books Over the Edge`. An empty file, a pipe or a device isn't a saved game. A folder, a file that can't be read, or a name that isn't UTF-8 gets "Couldn't save the game." So does a saved game under a name such as `/dev/fd/3`, where it can't be replaced whole.
+- `save` replaces a good save of any game without asking. A damaged save, a file of over 4,096 bytes, an empty file, a pipe or a device gets "That file isn't a saved game, so I left it alone." A folder, a file that can't be read, or a name that isn't UTF-8 gets "Couldn't save the game." So does a saved game under a name such as `/dev/fd/3`, where it can't be replaced whole.
 - If the disk fails at the very end of a save, the reply is "Couldn't save the game." though the file may hold the new game, whole, in place of the earlier one. A save also fails if another one changes the file meanwhile.
 - `--resume` takes each line only as `save` would write it, apart from its ending. It's meant to be that strict, so `b 6`, `B +6`, a blank line and a byte-order mark are all refused. If one of the first five lines is missing, that's the bad line.
 - In a saved game, the computer's moves needn't be the ones that it would choose, so Pip's may be any slips that the rules allow. But the computer may topple the pile only when it's cornered.

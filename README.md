@@ -38,7 +38,7 @@ safe range of offsets for each book.
 | `slips` | list the safe ranges for slips |
 | `undo` | take back your last move, with the computer's reply |
 | `moves` | list the moves so far |
-| `save duel.txt` | keep the game in that file, in place of any game that was saved there |
+| `save duel.txt` | keep the game in that file |
 | `look`, `help`, `quit` | see the pile again, read the rules, or stop |
 
 - A book on top that beats the record scores a point for each centimeter that it adds.
@@ -64,6 +64,10 @@ A saved game is a short text file, with the setup and then both players' moves:
 
 `--resume` plays those moves again by the rules, and can't be used with the other options. If it
 refuses the file, it says why, naming any bad line that it came to, and exits with 2.
+
+`save` replaces a file only if `--resume` would take it, and then doesn't ask, even if it holds a
+different game. Any other file stays as it is, including a damaged save. But a file that another
+program puts in place during a save can be lost.
 
 ## What's proved
 
@@ -111,9 +115,9 @@ refuses the file, it says why, naming any bad line that it came to, and exits wi
 - A resumed game has one move for each line that's read after the fifth, and `save` would write that
   move as the same line. This doesn't show that the file is complete: one that was cut short can
   resume as a different game.
-- Only `save` changes a file. It never writes over part of one, and replaces one only if its first
-  line is `Books Over the Edge`. That line is all that's checked, so your own notes would be replaced
-  if they began with it. So would a file that another program put there just after the check.
+- Only `save` changes a file. It replaces one only after reading it, and finding that it passes the
+  checks that `--resume` makes. Its one way to write is a library call that puts a whole file in
+  place, or else refuses.
 
 **The program**
 

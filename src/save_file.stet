@@ -3,7 +3,7 @@ import file_changes { Snapshot }
 import io
 import system
 import ./duel { Duel }
-import ./saved_game { has_heading, max_bytes }
+import ./saved_game { max_bytes }
 
 pub table Unsaved | message: Str {
   other_file      | "That file isn't a saved game, so I left it alone."
@@ -40,7 +40,10 @@ fn replace_game(path: Path, text: Str) {
     fail Unsaved.other_file
   }
 
-  if seen.bytes is some(contents) and not has_heading(contents) { fail Unsaved.other_file }
+  if seen.bytes is some(contents) {
+    _ = saved_game.decode(contents) catch _ { fail Unsaved.other_file }
+  }
+
   seen.replace_if_unchanged(path, text)
 }
 

@@ -8,11 +8,18 @@ const fresh = Duel.new(Setup { seed: 1, rival: :easy, seat: :first })
 const new_text = "Books Over the Edge\nseed 1\nrival easy\nseat first\ntake-backs 0\n"
 const old_text = "Books Over the Edge\nseed 2\nrival hard\nseat first\ntake-backs 0\nB 6\n"
 
-test "a file is replaced if its first line is the heading, whatever follows" {
-  rest = each("", "\n", "\r\n", "\nnonsense", "\r\n".pad_end(4077))
-  Fs.files["duel"] = concat(["Books Over the Edge", rest])
+test "a good save of a different game is replaced" {
+  io.save("duel", old_text.replace("\n", each("\n", "\r\n")))
   save("duel", fresh)
   expect io.read_text("duel") == new_text
+}
+
+test "the heading doesn't make a file a saved game" {
+  rest = each("", "\n", "\r\n", "\nnonsense", "\r\n".pad_end(4077))
+  contents = "Books Over the Edge{rest}"
+  io.save("notes", contents)
+  expect save("notes", fresh) fails :other_file
+  expect io.read_text("notes") == contents
 }
 
 fn would_resume(path: Path) -> Bool {

@@ -9,7 +9,7 @@ const heading = "Books Over the Edge"
 // A real game takes up less than 400.
 pub const max_bytes = 4096
 
-pub fn has_heading(contents: [u8]) -> Bool {
+fn has_heading(contents: [u8]) -> Bool {
   claim result
     == (contents == "Books Over the Edge".bytes
       or contents.starts_with("Books Over the Edge\n")
