@@ -513,6 +513,19 @@ test "a refused file is named, with its first bad line" with scenarios {
   })
 }
 
+test "a save that's cut short in its last line is refused there" with scenarios {
+  (contents, number) = each(
+    ("{new_game(2, "human")}C 6\nC 7\nC 1", 8),
+    ("Books Over the Edge\nseed 2\nrival human\nseat first\ntake-backs 1", 5),
+    (new_game(1, "hard").replace("\n", "\r\n") + "B 6", 6),
+  )
+  reason = "This line has no ending, so the file may have been cut short."
+  with_tool(() => {
+    write_file("cut.txt", contents)
+    expect error_of("--resume cut.txt") == "books: cut.txt, line {number}: {reason}\n"
+  })
+}
+
 test "a file that's too large, or can't be read, is refused" with scenarios {
   (name, reason) =
     each(("large.txt", "too large"), ("missing.txt", "no such file"), (".", "folder"))
