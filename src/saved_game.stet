@@ -4,6 +4,8 @@ import ./duel { Duel, Rival, Setup, TakeBacks }
 import ./game { Game, Move, Player }
 import ./screen
 
+part proofs/saved_game
+
 const heading = "Books Over the Edge"
 
 // A real game takes up less than 400.
@@ -98,6 +100,11 @@ fn replay(edit duel: Duel, line: Str, number: Int) {
 
 // Plays each move as it's written, by the rules.
 fn decode_lines(lines: [Str]) -> Duel {
+  claim if succeeds {
+    result.setup == decode_setup(lines).setup
+      and result.take_backs == decode_setup(lines).take_backs
+  }
+
   claim if succeeds {
     result.turns.size == lines.size - 5 and every at, turn in result.turns {
       command.written(turn.move, turn.before) == lines[5 + at]

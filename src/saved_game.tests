@@ -95,6 +95,26 @@ test "a file with a byte changed is refused, or is just what saving its game wou
   expect encode(duel).trim_suffix("\n").bytes == (contents.strip_suffix("\n") else contents)
 }
 
+test "a save that's cut at any byte is refused, unless it ends on a whole line of the same game" {
+  setup = Setup { seed: each(2, -18), rival: each(Rival.easy, Rival.human), seat: each(Player.all) }
+  var duel = Duel.new(setup, take_backs: 12)
+  skill = each(Skill.easy, Skill.normal)  // The second makes far more slips.
+  while duel.game.ending is none { duel.play(rival.choose(duel.game, skill)) }
+
+  saved = encode(duel).replace("\n", each("\n", "\r\n"))
+  for size in 0..=saved.size {
+    cut = saved[..size]
+    move_count = cut.count("\n") - 5
+    if move_count >= 0 and cut.ends_with("\n") {
+      resumed = decode(cut)
+      expect resumed.setup == setup and resumed.take_backs == 12
+      expect resumed.turns == duel.turns[..move_count]
+    } else {
+      expect bad_line(cut) is not none
+    }
+  }
+}
+
 // Any move at all near the pile, which may be refused or may topple it.
 fn wild_move(game: Game, edit rng: random.Rng) -> Move {
   level = rng.below(game.pile.size + 1)
