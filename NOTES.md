@@ -15,6 +15,7 @@
 9. `save` never changes a file that `--resume` would refuse, and a save that fails or is cut off leaves the earlier one whole. Whatever name leads to a file, it's never left empty or partly written.
 10. No file, however it was edited, gets me a game that the rules don't allow.
 11. Whenever Pip can score safely, it scores the most that's on offer.
+12. A save that's cut short at any byte is either refused, or resumes with the same setup and take-backs, and with only moves that I had saved, in order from the first.
 
 ## Other rules
 - A center of weight that's exactly on the end of its support stands.
@@ -41,5 +42,6 @@
 - `save` replaces a good save of any game without asking. A damaged save, a file of over 4,096 bytes, an empty file, a pipe or a device gets "That file isn't a saved game, so I left it alone." A folder, a file that can't be read, or a name that isn't UTF-8 gets "Couldn't save the game." So does a saved game under a name such as `/dev/fd/3`, where it can't be replaced whole.
 - If the disk fails at the very end of a save, the reply is "Couldn't save the game." though the file may hold the new game, whole, in place of the earlier one. A save also fails if another one changes the file meanwhile.
 - `--resume` takes each line only as `save` would write it, apart from its ending. It's meant to be that strict, so `b 6`, `B +6`, a blank line and a byte-order mark are all refused. If one of the first five lines is missing, that's the bad line.
+- A last line with no ending gets "This line has no ending, so the file may have been cut short." only if nothing else is wrong with the file. So one that's cut between a CR and its LF is refused as a bad line.
 - In a saved game, the computer's moves needn't be the ones that it would choose, so Pip's may be any slips that the rules allow. But the computer may topple the pile only when it's cornered.
 - A saved seed or count of take-backs has to fit in a signed 64-bit number. Only an edited file can bring the count to that limit, and there it stays.

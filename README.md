@@ -63,7 +63,9 @@ A saved game is a short text file, with the setup and then both players' moves:
     slip A 1 -2
 
 `--resume` plays those moves again by the rules, and can't be used with the other options. If it
-refuses the file, it says why, naming any bad line that it came to, and exits with 2.
+refuses the file, it says why, naming any bad line that it came to, and exits with 2. Every line
+needs its ending, LF or CRLF, so a file that's cut short in the middle of one is refused. A cut just
+after a line's ending can't be told from an earlier save, so it resumes without the later moves.
 
 `save` replaces a file only if `--resume` would take it, and then doesn't ask, even if it holds a
 different game. Any other file stays as it is, including a damaged save. But a file that another
@@ -113,8 +115,9 @@ program puts in place during a save can be lost.
 - `undo` removes the last move that a person made, with any reply by the computer, and counts one
   take-back. If no person's move is left, it does nothing.
 - A resumed game has one move for each line that's read after the fifth, and `save` would write that
-  move as the same line. This doesn't show that the file is complete: one that was cut short can
-  resume as a different game.
+  move as the same line.
+- If a file resumes, then a copy that's cut short at any byte is either refused, or resumes with the
+  same setup and take-backs, and with only that file's moves, in order from the first.
 - Only `save` changes a file. It replaces one only after reading it, and finding that it passes the
   checks that `--resume` makes. Its one way to write is a library call that puts a whole file in
   place, or else refuses.

@@ -475,7 +475,7 @@ test "a resumed game lists its moves, and goes on as if it had never stopped" wi
 
 test "the computer moves in a resumed game if it's its turn" with scenarios {
   with_tool(() => {
-    write_file("duel.txt", "{new_game(1, "hard")}B 6")
+    write_file("duel.txt", "{new_game(1, "hard")}B 6\n")
     expect after_help(output_of("--resume duel.txt", ""))
       == "1. You: B 6 (1 point)\n" + reply_to("--seed 1 --rival hard", "B 6\n")
         .trim_prefix("You put \"A Weekend in Pisa\" on top, at +6. A record, for 1 point!\n")
@@ -849,7 +849,7 @@ test "a session that's saved twice, and then resumed and taken back to the start
 
 test "a session that's resumed on the computer's turn, and saved over its own file" with scenarios {
   with_tool(() => {
-    write_file("duel.txt", new_game(1, "hard").replace("\n", "\r\n") + "B 6")
+    write_file("duel.txt", new_game(1, "hard").replace("\n", "\r\n") + "B 6\r\n")
     write_file("notes.txt", "Overdue: Know Your Moths\n")
     expect dialogue(
       "--resume duel.txt",

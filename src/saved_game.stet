@@ -122,5 +122,14 @@ pub fn decode(contents: [u8]) -> Duel {
   if not has_heading(contents) { fail expected(1, "\"{heading}\"") }
 
   text = contents.utf8_lossy()
-  decode_lines(text.lines())
+  lines = text.lines()
+  duel = decode_lines(lines)
+
+  // `C 13` can be cut to `C 1`. This is checked last, so that any other reason is given first.
+  if not contents.ends_with("\n") {
+    reason = "This line has no ending, so the file may have been cut short."
+    fail BadLine { number: lines.size, reason }
+  }
+
+  duel
 }

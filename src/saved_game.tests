@@ -13,11 +13,26 @@ fn bad_line(contents: [u8]) -> Int? {
 
 const good = file_of(1, "human", moves: "B 6\nslip A 1 2\n")
 
-test "lines may end in CRLF, and the last needs no ending" {
+test "lines may end in CRLF, and the last needs its ending too" {
   saved = each(good, file_of(-7, "hard", "second"))
   ending = each("\n", "\r\n")
   text = saved.replace("\n", ending)
-  expect encode(decode(each(text, text.trim_suffix(ending)))) == saved
+  expect encode(decode(text)) == saved
+  expect bad_line(text.trim_suffix(ending)) == saved.count("\n")
+}
+
+test "any other reason to refuse a file comes before a missing ending" {
+  (contents, number, reason) = each(
+    ("Books Over the Edge", 2, "Expected a line such as \"seed 1\"."),
+    (file_of(2, "human", moves: "C 6\nC 99\nC 1"), 7, "That book wouldn't rest on anything."),
+    (file_of(2, "human", moves: "C 6\nC 99"), 7, "That book wouldn't rest on anything."),
+    (
+      file_of(2, "human", moves: "C 6\r"),
+      6,
+      "Expected a move on this pile, such as \"B 6\" or \"slip A 1 -2\".",
+    ),
+  )
+  expect decode(contents) fails bad and bad == BadLine { number, reason }
 }
 
 test "a line that isn't of the form is named" {
@@ -92,7 +107,7 @@ test "a file with a byte changed is refused, or is just what saving its game wou
   var contents = copy good.bytes
   contents[each(0..good.size)] = each('0', '3', '-', ' ', 'A', 'a', '\n', 0xff)
   duel = decode(contents) catch _ { return }
-  expect encode(duel).trim_suffix("\n").bytes == (contents.strip_suffix("\n") else contents)
+  expect encode(duel).bytes == contents
 }
 
 test "a save that's cut at any byte is refused, unless it ends on a whole line of the same game" {
