@@ -405,6 +405,19 @@ test "a save that isn't made says why, even after the last screen" with scenario
   })
 }
 
+const bad_name = "Type the name with no ~ or quotes, as in: save my game.txt"
+
+test "a name that's typed as for a shell is refused, even after the last screen" with scenarios {
+  name = each("\"my game\"", "'my game'", "~/duel.txt", "~")
+  (earlier, prompt) = each(("", "Player 1 to move:"), (collapse, game_over))
+  rest = "look\nundo\nmoves\n"
+  with_tool(() => {
+    expect reply_to(two_players, "{each("save", " SAVE \t")} {name}\n{rest}", earlier)
+      == "{bad_name}\n{prompt}\n" + reply_to(two_players, rest, earlier)
+    expect read_file(name) is none
+  })
+}
+
 fn new_game(seed: Int, rival_name: Str = "normal") -> Text {
   "Books Over the Edge\nseed {seed}\nrival {rival_name}\nseat first\ntake-backs 0\n"
 }
