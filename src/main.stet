@@ -25,6 +25,9 @@ claim before save_file.save(name, _) {
   last command.parse(_) returned typed and typed is :save(asked) and asked == name
 }
 
+// A shell would take these for a home folder or for quoting, so `--resume` wouldn't find the file.
+claim before save_file.save(name, _) { name.get(0) is not some('~' | '"' | '\'') }
+
 // A duel of stacking books over a table's edge. Type "help" in the game for the rules.
 data Options {
   rival: Rival?,      // how well the computer plays, or another person (normal by default)

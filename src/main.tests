@@ -436,6 +436,20 @@ test "notes that begin with the game's title, or follow a real save, aren't save
   })
 }
 
+test "a name is used just as it's typed, unless it begins with ~ or a quote" with scenarios {
+  mark = each("!\"#$%&'()*+,-.:;<=>?@[\\]^_`\{|}~é".char_list())
+  with_tool(() => {
+    for name in ["{mark}my game", "{mark}my game{mark}", "my {mark}game", "./{mark}game"] {
+      reply = reply_to("--seed 1", "save {name}\n").lines()[0]
+      if ["~", "\"", "'"].any(start => name.starts_with(start)) {
+        expect reply == bad_name and read_file(name) is none
+      } else {
+        expect reply == "Saved." and read_file(name) == new_game(1)
+      }
+    }
+  })
+}
+
 fn saves_seed(seed: Int) -> Bool {
   output_of("--seed {seed}", "save duel.txt\n").contains("Saved.")
 }
