@@ -71,6 +71,9 @@ after a line's ending can't be told from an earlier save, so it resumes without 
 different game. Any other file stays as it is, including a damaged save. But a file that another
 program puts in place during a save can be lost.
 
+Type the file's name as it is, with any spaces: `save my game.txt`. A name that begins with `~`, `"`
+or `'` is refused. If a file really has such a name, put `./` in front of it.
+
 ## What's proved
 
 **Balance**
@@ -121,6 +124,7 @@ program puts in place during a save can be lost.
 - Only `save` changes a file. It replaces one only after reading it, and finding that it passes the
   checks that `--resume` makes. Its one way to write is a library call that puts a whole file in
   place, or else refuses.
+- No game is saved under a name that's typed with `~`, `"` or `'` at its start.
 
 **The program**
 

@@ -25,6 +25,7 @@ pub table Mistake | message: Str {
   far_offset      | "That's nowhere near the pile."
   too_long        | "That line is too long."
   no_file_name    | "Save needs a file name, such as \"save duel.txt\"."
+  bad_file_name   | "Type the name with no ~ or quotes, as in: save my game.txt"
 }
 
 // Fails with a Mistake.
@@ -48,7 +49,9 @@ pub fn parse(line: Str) -> Command {
 fn parse_file_name(line: Str) -> Str {
   typed = line.trim()
   end = typed.bytes.find_where(byte => byte.is_space()) else fail Mistake.no_file_name
-  typed[end..].trim()
+  name = typed[end..].trim()
+  if name.get(0) is some('~' | '"' | '\'') { fail Mistake.bad_file_name }
+  name
 }
 
 fn parse_request(words: [Str]) -> Request {

@@ -48,7 +48,7 @@ pub table refusal_message(refusal: Refusal) -> Str {
 
 // Once the game is over, there's no point in explaining how to type a move.
 pub fn mistake_message(mistake: Mistake, game: Game) -> Str {
-  if game.ending is none or mistake is :no_file_name { return mistake.message }
+  if game.ending is none or mistake is :no_file_name | :bad_file_name { return mistake.message }
   refusal_message(:game_over)
 }
 
