@@ -99,15 +99,20 @@ fn obey(edit duel: Duel, line: Str, names: Names) -> Progress {
   // Only a move that's played or taken back changes the game. A mistake, a refusal or a `try` costs
   // nothing.
   claim if fails or result is :still_thinking | :left { identical(duel, old duel) }
-  claim if succeeds and result is :took_back { command.parse returned :undo }
-  claim Duel.undo.calls.size == if command.parse returned :undo { 1 } else { 0 }
-  claim if succeeds { (result is :moved) == (command.parse returned :play(_)) }
+  claim if succeeds and result is :took_back { command.parse(line) returns :undo }
+  claim Duel.undo.calls.size == if command.parse(line) returns :undo { 1 } else { 0 }
+  claim if succeeds { (result is :moved) == (command.parse(line) returns :play(_)) }
+
+  // A save replays the moves in the file that it would replace, but never in this game.
+  spec is_save = command.parse(line) returns :save(_)
+  claim if is_save { succeeds and result is :still_thinking }
 
   // The move that's played or tried is the one that was read, in the game as it stands.
   claim before Game.play(current, move) {
-    identical(current, old duel.game)
-      and last command.parse(line) returned typed
-      and asks_for(typed, move, current)
+    is_save
+      or (identical(current, old duel.game)
+        and last command.parse(line) returned typed
+        and asks_for(typed, move, current))
   }
 
   // The rules have the last word on it.
