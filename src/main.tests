@@ -66,6 +66,7 @@ test "a mistake gets one line, and the same player is asked again" with scenario
   (line, message) = each(
     ("", command.Mistake.unknown.message),
     ("slip a 2 0", command.Mistake.bad_level.message),
+    ("B x", "An offset is a whole number of centimeters past the edge, such as 6 or -2."),
     ("slip a 1 6", "A slipped book can't stick out past the record."),
     ("a 60", "That book wouldn't rest on anything."),
   )
