@@ -13,9 +13,12 @@ const game_over = "Game over. Type undo, moves, save FILE or quit:"
 
 fn with_tool(scene: fn()) { scenarios.run(main, autostart: false, scene) }
 
+// Every line of every game that's played here has to fit in 80 columns.
 fn output_of(arguments: Str, input: Str) -> Text {
   result = run_command(arguments, input: input)
   expect result.exit_code == 0 and result.stderr == ""
+  for line in result.stdout.lines() { expect line.size <= 80 }
+
   result.stdout
 }
 

@@ -10,6 +10,8 @@ pub table Unsaved | message: Str {
   failed          | "Couldn't save the game."
 }
 
+claim every unsaved: Unsaved { unsaved.message.size <= 80 }  // So it fits on a terminal.
+
 // Fails with an Unsaved.
 pub fn save(name: Str, duel: Duel) {
   // This stands in for typed bytes that weren't UTF-8, so it would name some other file.

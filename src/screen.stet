@@ -46,6 +46,10 @@ pub table refusal_message(refusal: Refusal) -> Str {
   :misses_book_above => "That book wouldn't reach the book above it."
 }
 
+// No reason for refusing a line wraps on an 80-column terminal.
+claim every mistake: Mistake { mistake.message.size <= 80 }
+claim every refusal: Refusal { refusal_message(refusal).size <= 80 }
+
 // Once the game is over, there's no point in explaining how to type a move.
 pub fn mistake_message(mistake: Mistake, game: Game) -> Str {
   if game.ending is none or mistake is :no_file_name | :bad_file_name { return mistake.message }
