@@ -21,7 +21,7 @@ pub table Mistake | message: Str {
   bad_slip        | "A slip needs a book, a level and an offset, such as \"slip A 1 4\"."
   bad_book        | "The books on the cart are A, B and C."
   bad_level       | "A level is one of the numbers at the left of the side view."
-  bad_offset      | "An offset is a whole number of centimeters from the table's edge, such as 6 or -2."
+  bad_offset      | "An offset is a whole number of centimeters past the edge, such as 6 or -2."
   far_offset      | "That's nowhere near the pile."
   too_long        | "That line is too long."
   no_file_name    | "Save needs a file name, such as \"save duel.txt\"."
