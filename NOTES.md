@@ -16,6 +16,7 @@
 10. No file, however it was edited, gets me a game that the rules don't allow.
 11. Whenever Pip can score safely, it scores the most that's on offer.
 12. A save that's cut short at any byte is either refused, or resumes with the same setup and take-backs, and with only moves that I had saved, in order from the first.
+13. Every file that `save` has written, in any version, still resumes and can still be saved over.
 
 ## Other rules
 - A center of weight that's exactly on the end of its support stands.

@@ -454,6 +454,14 @@ test "a name is used just as it's typed, unless it begins with ~ or a quote" wit
   })
 }
 
+test "an old save that has quotes in its name can be resumed, and saved over" with scenarios {
+  with_tool(() => {
+    write_file("\"my game\"", "{new_game(1, "human")}B 6\n")
+    expect output_of("--resume '\"my game\"'", "undo\nB 5\nsave ./\"my game\"\n").contains("Saved.")
+    expect read_file("\"my game\"") == new_game(1, "human").replace("backs 0", "backs 1") + "B 5\n"
+  })
+}
+
 fn saves_seed(seed: Int) -> Bool {
   output_of("--seed {seed}", "save duel.txt\n").contains("Saved.")
 }
@@ -1132,6 +1140,7 @@ test "a session that's resumed with Pip cornered" with scenarios {
       9. You: A 3
       10. Pip: A 9 (toppled)
       """
+    expect output_of("--resume duel.txt", "save duel.txt\n").contains("Saved.")
   })
 }
 

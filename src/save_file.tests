@@ -1,6 +1,8 @@
 import file_details
 import system { FakeDisk }
-import ./duel { Setup }
+import ./duel { Setup, TakeBacks }
+import ./game { Move }
+import ./rival { Skill }
 
 with Fs, Disk, FileInfo, FileControl = FakeDisk.new()
 
@@ -12,6 +14,40 @@ test "a good save of a different game is replaced" {
   io.save("duel", old_text.replace("\n", each("\n", "\r\n")))
   save("duel", fresh)
   expect io.read_text("duel") == new_text
+}
+
+fn expect_round_trip(duel: Duel) {
+  save("duel", duel)
+  expect load("duel") == duel
+}
+
+// Each save goes over the one before. A person may end the game at any turn by toppling the pile.
+test "every save resumes as it was, and can be saved over" (
+  setup: Setup,
+  take_backs: TakeBacks,
+  slips_more: Bool,
+  toppling_turn: u8,
+) {
+  var duel = Duel.new(setup, take_backs)
+  expect_round_trip(duel)
+  while duel.game.ending is none {
+    var move = rival.choose(duel.game, if slips_more { Skill.normal } else { Skill.easy })
+    if duel.turns.size == toppling_turn and duel.computer_to_move() is none {
+      level = duel.game.pile.size
+      move = Move { slot: :a, level, offset: duel.game.pile[level - 1].offset + 5 }
+    }
+
+    duel.play(move)
+    expect_round_trip(duel)
+  }
+
+  expect_round_trip(fresh)
+}
+
+test "a save with the largest numbers resumes, and can be saved over" {
+  seed = each(Int.min_value(), Int.max_value())
+  expect_round_trip(Duel.new(Setup { ..fresh.setup, seed }, take_backs: Int.max_value()))
+  expect_round_trip(fresh)
 }
 
 test "the heading doesn't make a file a saved game" {
