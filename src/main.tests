@@ -1209,3 +1209,80 @@ test "a session in which Mr. Borges can't score, and leaves the least room" with
       """
   })
 }
+
+// Whole sessions of keeping files safe, as the owner gave them.
+
+test "a session that tries to save over six files, of which one is a good save" with scenarios {
+  others: List<(Text, Text)> = [
+    ("essay", "Books Over the Edge\n\nMy essay on the game\n"),
+    ("plan.txt", "{new_game(2, "human")}C 6\nC 7\nTry C 13 next time\n"),
+    ("big", "Books Over the Edge\n" + List.filled_by(1100, at => "{at + 1}\n").join("")),
+    ("cut.txt", "{new_game(2, "human")}C 6\nC 7\nC 1"),
+    ("illegal.txt", "{new_game(1, "human")}B 6\nslip A 1 -20\n"),
+  ]
+  with_tool(() => {
+    for (name, contents) in others { write_file(name, contents) }
+
+    write_file("other.txt", new_game(2, "human").replace("backs 0", "backs 3") + "C 6\nC 7\n")
+    expect dialogue(
+      two_players,
+      "B 6; save essay; save plan.txt; save big; save cut.txt; save illegal.txt; save other.txt; quit",
+    ) == """
+      Turn 1 of 12. The record is +5.
+      Player 1: 0 points, 2 slips. Player 2: 0 points, 2 slips.
+      Player 1 put "A Weekend in Pisa" on top, at +6. A record, for 1 point!
+      Turn 2 of 12. The record is +6.
+      Player 1: 1 point, 2 slips. Player 2: 0 points, 2 slips.
+      {left_alone}
+      {left_alone}
+      {left_alone}
+      {left_alone}
+      {left_alone}
+      Saved.
+      The books go back on their shelves, with the game unfinished.
+      """
+    for (name, contents) in others { expect read_file(name) == contents }
+
+    expect read_file("other.txt") == "{new_game(1, "human")}B 6\n"
+    expect dialogue("--resume other.txt", "quit") == resumed_after_one_move
+    expect error_of("--resume cut.txt").contains("line 8: This line has no ending")
+  })
+}
+
+const resumed_after_one_move = """
+  1. Player 1: B 6 (1 point)
+  Turn 2 of 12. The record is +6.
+  Player 1: 1 point, 2 slips. Player 2: 0 points, 2 slips.
+  The books go back on their shelves, with the game unfinished.
+  """
+
+test "a session of names with ~ and quotes, before and after the last screen" with scenarios {
+  with_tool(() => {
+    expect dialogue(
+      two_players,
+      "save ~/duel.txt; save \"my game\"; SAVE   'my game'; save ~; B x; B 6; save Pip's game~; A 12; save \"done\"; B x; quit",
+    ) == """
+      Turn 1 of 12. The record is +5.
+      Player 1: 0 points, 2 slips. Player 2: 0 points, 2 slips.
+      {bad_name}
+      {bad_name}
+      {bad_name}
+      {bad_name}
+      An offset is a whole number of centimeters past the edge, such as 6 or -2.
+      Player 1 put "A Weekend in Pisa" on top, at +6. A record, for 1 point!
+      Turn 2 of 12. The record is +6.
+      Player 1: 1 point, 2 slips. Player 2: 0 points, 2 slips.
+      Saved.
+      Player 2 put "The Joy of Bricks" on top, at +12.
+      CRASH! Heads turn all over the reading room.
+      Level 3 fails: the center of weight of that book is
+      2 cm past the front edge of level 2.
+      Player 2 toppled the pile.
+      Record +6. Player 1 scored 1. Player 2 scored 0.
+      Player 1 won!
+      {bad_name}
+      The game is over.
+      """
+    expect dialogue("--resume \"Pip's game~\"", "quit") == resumed_after_one_move
+  })
+}
