@@ -1,7 +1,7 @@
 # Notes
 
 ## Open questions
-- What should Pip do when nothing is safe on top, but a slip is? The ticket says that it "shouldn't bother with slips", but it isn't cornered there, and toppling the pile would break rule 6. So for now it slips, just in that case, and picks the slip as simply as it can (see below).
+None.
 
 ## Rules that must always hold
 1. The stack stands exactly when, at every level, the center of weight of that book and all above it lies over the support. Nothing is rounded.
@@ -12,7 +12,7 @@
 6. The computer plays by my rules, sees only the books that I see, and never topples the stack while it has a safe move.
 7. A slip that misses the book above it, or what's below it, is never played and costs me nothing.
 8. After `undo` or `--resume`, the game is exactly what the moves that stand made it: pile, cart, books to come, record, points, slips and whose turn it is.
-9. `save` never changes a file that `--resume` would refuse, and a save that fails or is cut off leaves the earlier one whole. Whatever name leads to a file, it's never left empty or partly written.
+9. `save` never changes a file that `--resume` would refuse, and a save that fails or is cut off leaves the earlier one whole. Whatever name leads to a file, it's never left empty or partly written. The one exception, which the owner accepts, is that a file which another program puts in place during a save can be lost.
 10. No file, however it was edited, gets me a game that the rules don't allow.
 11. Whenever Pip can score safely, it scores the most that's on offer.
 12. A save that's cut short at any byte is either refused, or resumes with the same setup and take-backs, and with only moves that I had saved, in order from the first.

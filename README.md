@@ -119,8 +119,8 @@ or `'` is refused. If a file really has such a name, put `./` in front of it.
   take-back. If no person's move is left, it does nothing.
 - A resumed game has one move for each line that's read after the fifth, and `save` would write that
   move as the same line.
-- If a file resumes, then a copy that's cut short at any byte is either refused, or resumes with the
-  same setup and take-backs, and with only that file's moves, in order from the first.
+- If a text file resumes, then a copy that's cut short at any byte is either refused, or resumes with
+  the same setup and take-backs, and with only that file's moves, in order from the first.
 - Only `save` changes a file. It replaces one only after reading it, and finding that it passes the
   checks that `--resume` makes. Its one way to write is a library call that puts a whole file in
   place, or else refuses.
@@ -131,6 +131,7 @@ or `'` is refused. If a file really has such a name, put `./` in front of it.
 - It never crashes from a mistake of its own, such as a sum that overflows. It could still run out of
   memory, or be unable to print.
 - It takes what you type in pieces of at most 8 KB, however long a line is.
+- The messages for a mistyped line, a refused move and a save that isn't made fit in 80 columns.
 
 The proofs are about the game's numbers, and not how they're shown. They cover every pile that a game
 can build, and take the claims of Stet's own libraries as given.
@@ -141,14 +142,18 @@ can build, and take the claims of Stet's own libraries as given.
   arithmetic (src/referee.tests and src/physics.tests) checks each line of whole games against every
   rival, from either seat, including games in which the computer is cornered, and works out Pip's
   safe moves for itself. The side view, and a collapse's level, side and distance, are also checked
-  on generated piles. Another test tries every printed range at its ends and just beyond them.
+  on generated piles. Another test tries every printed range at its ends and just beyond them. Each line
+  of those games has to fit in 80 columns.
 - **Reading commands and options,** dropping a line that's too long, which reason a refusal gives,
   and the exit codes.
 - **What a save holds,** that it goes to the file that you named, and that it resumes as it was. Also
   how a file is split into lines, how its first five are read, and which line is named as bad. The
   file is compared with the game after random moves and take-backs, and after whole games.
+- **That every save resumes and can be saved over,** at each turn of generated games, and that one
+  which is cut just after a line's ending still resumes.
 - **That a save which fails or is cut off leaves a whole game.** A simulated disk fills up, fails or
-  loses power at each step, and two games are saved to one file at once.
+  loses power at each step, and two games are saved to one file at once. On a real disk, a save fails
+  under several names for one file, such as `/dev/fd/3`.
 - **What can be typed after the last screen.**
 - **Who's asked to move:** that the computer takes just its own turns, plays as the rival that you
   picked, and makes the move that it chose.
