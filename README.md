@@ -122,8 +122,8 @@ or `'` is refused. If a file really has such a name, put `./` in front of it.
 - If a text file resumes, then a copy that's cut short at any byte is either refused, or resumes with
   the same setup and take-backs, and with only that file's moves, in order from the first.
 - Only `save` changes a file. It replaces one only after reading it, and finding that it passes the
-  checks that `--resume` makes. Its one way to write is a library call that puts a whole file in
-  place, or else refuses.
+  checks that `--resume` makes. That doesn't cover a file that another program puts there just
+  afterwards. Its one way to write is a library call that puts a whole file in place, or else refuses.
 - No game is saved under a name that's typed with `~`, `"` or `'` at its start.
 
 **The program**
@@ -142,8 +142,8 @@ can build, and take the claims of Stet's own libraries as given.
   arithmetic (src/referee.tests and src/physics.tests) checks each line of whole games against every
   rival, from either seat, including games in which the computer is cornered, and works out Pip's
   safe moves for itself. The side view, and a collapse's level, side and distance, are also checked
-  on generated piles. Another test tries every printed range at its ends and just beyond them. Each line
-  of those games has to fit in 80 columns.
+  on generated piles. Another test tries every printed range at its ends and just beyond them.
+  Each line of those games has to fit in 80 columns.
 - **Reading commands and options,** dropping a line that's too long, which reason a refusal gives,
   and the exit codes.
 - **What a save holds,** that it goes to the file that you named, and that it resumes as it was. Also
