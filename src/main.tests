@@ -22,6 +22,37 @@ fn output_of(arguments: Str, input: Str) -> Text {
   result.stdout
 }
 
+test "a game opens with its seed and the help" with scenarios {
+  with_tool(() => {
+    expect output_of(two_players, "").starts_with("""
+      BOOKS OVER THE EDGE (seed 1)
+
+      Take turns to draft a book from the cart and add it to the pile. A book's
+      offset is how far its front end is past the table's edge, in centimeters.
+
+        A 6           put book A on top, at offset +6
+        slip A 2 -1   slip book A in under level 2, at offset -1
+        try A 6       see what a move or a slip would do, without making it
+        slips         list the safe ranges for slips
+        look          show the pile again
+        undo          take back your last move
+        moves         list the moves so far
+        save FILE     keep the game, to go on later with --resume FILE
+        help, quit
+
+      A book on top that beats the record scores a point for each centimeter that it
+      adds. A slip scores nothing and can't pass the record, and you have 2.
+      The higher score after 12 turns wins, but whoever topples the pile loses.
+
+      In the side view, each o is the center of weight of that book and all above
+      it. It has to stay over the book below, and the margins say how far it may
+      move. Books drawn with - are light, = middling and # heavy.
+
+      Turn 1 of 12.
+      """)
+  })
+}
+
 test "the first turn shows the pile, the cart and the safe ranges" with scenarios {
   with_tool(() => {
     expect output_of(two_players, "slips\nquit\n").ends_with("""
@@ -65,11 +96,16 @@ test "a collapse names its level and ends the game" with scenarios {
   })
 }
 
+const unknown_line = "Type a book and an offset, such as \"A 6\", or \"help\"."
+
 test "a mistake gets one line, and the same player is asked again" with scenarios {
   (line, message) = each(
-    ("", command.Mistake.unknown.message),
-    ("slip a 2 0", command.Mistake.bad_level.message),
+    ("", unknown_line),
+    ("slip A 1", "A slip needs a book, a level and an offset, such as \"slip A 1 4\"."),
+    ("D 1", "The books on the cart are A, B and C."),
+    ("slip a 2 0", "A level is one of the numbers at the left of the side view."),
     ("B x", "An offset is a whole number of centimeters past the edge, such as 6 or -2."),
+    ("A 1000", "That's nowhere near the pile."),
     ("slip a 1 6", "A slipped book can't stick out past the record."),
     ("a 60", "That book wouldn't rest on anything."),
   )
@@ -188,8 +224,7 @@ test "a line of over 4,096 bytes is one mistake, and no part of it is played" wi
   line = each("a 4".pad_end(size - ending.size), "a 4".pad_start(size - ending.size))
   with_tool(() => {
     expect output_of(two_players, "{line}{ending}b 6\n")
-      == output_of(two_players, "a\nb 6\n")
-        .replace(command.Mistake.unknown.message, "That line is too long.")
+      == output_of(two_players, "a\nb 6\n").replace(unknown_line, "That line is too long.")
   })
 }
 
@@ -280,6 +315,11 @@ test "moves lists what each player did, with any points, and costs nothing" with
       "slip C 1 3\n",
       "1. Pip: B 6 (1 point)\n2. You: slip C 1 3\n3. Pip: B 9 (3 points)\nYou to move:\n",
     ),
+    (
+      "--seed 4 --second",
+      "C 5\nundo\nslip A 1 2\n",
+      "1. Miss Dewey: C 6 (1 point)\n2. You: slip A 1 2\n3. Miss Dewey: A 9 (3 points)\nYou to move:\n",
+    ),
   )
   with_tool(() => {
     expect reply_to(arguments, "moves\nlook\n", earlier)
@@ -335,6 +375,7 @@ test "after the last screen, any other line is told that the game is over" with 
     "D 1",
     "undo 2",
     "x".repeat(5000),
+    "save {"x".repeat(4096)}",
   ]
   with_tool(() => {
     expect reply_to(arguments, lines.join("\n"), earlier)
@@ -347,7 +388,7 @@ test "after the last screen, look, help and moves work, and quit prints nothing"
     (_, some(last_screen)) = output_of(two_players, collapse).cut_text("on top, at +6.\n")
       else panic("there's no second move")
     expect reply_to(two_players, "look\n", collapse) == last_screen
-    expect reply_to(two_players, "help\n", collapse) == "{screen.help}\n{game_over}\n"
+    expect reply_to(two_players, each("help\n", "?\n"), collapse) == "{screen.help}\n{game_over}\n"
     expect reply_to(two_players, "moves\n", collapse)
       == "1. Player 1: B 6 (1 point)\n2. Player 2: C 6 (toppled)\n{game_over}\n"
     expect reply_to(two_players, "quit\nundo\n", collapse) == ""
@@ -358,6 +399,12 @@ test "the move that ended the game can be taken back" with scenarios {
   (arguments, earlier, move, message) = each(
     (two_players, "B 6\n", "C 6\n", "Took back turn 2."),
     ("--seed 1", "", "B 7\n", "Took back turn 1."),
+    (
+      "--seed 2 --rival human",  // These moves leave Player 2 cornered.
+      "slip A 1 0\nslip A 2 0\nslip A 2 -5\nslip B 2 2\nB 4\nB 6\nB 6\n",
+      "A 5\n",
+      "Took back turn 8.",
+    ),
     (
       "--seed 9",
       full_game.trim_suffix("slip A 1 11\n"),
