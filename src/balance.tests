@@ -1,8 +1,4 @@
-import ./books { Length, Weight }
-
-fn at(offset: Offset, length: Length, weight: Weight = 1) -> Placed {
-  Placed { book: Book { length, weight }, offset }
-}
+import ./piles { at }
 
 test "one book can overhang by half its length, and no more" {
   expect failed_level([at(5, 10)]) is none

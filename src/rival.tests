@@ -1,6 +1,7 @@
 import ./books { Volume }
 import ./command
 import ./game { Player, books_in_sight }
+import ./piles
 
 const light = Volume { title: :haiku, length: 20 }
 const heavy = Volume { title: :anvils, length: 10 }
@@ -27,11 +28,7 @@ test "with no points to be had, a rival that looks ahead leaves the narrowest ra
 }
 
 test "when it's cornered, it plays a move that brings the pile down" {
-  long = Volume { title: :tax, length: 10 }
-  var game = Game.new([long, Volume { title: :haiku, length: 2 }, long], List.filled(9, long))
-  for _ in 0..4 { game.play(Move { slot: :a, level: 0, offset: 5 }) }
-  game.play(Move { slot: :a, level: 5, offset: 4 })
-  game.play(Move { slot: :b, level: 6, offset: 5 })
+  var game = piles.game_with_no_room_on_top(has_slips: false)
   expect safe_moves(game).is_empty()
 
   game.play(choose(game, each(Skill.all)))

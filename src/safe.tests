@@ -1,4 +1,4 @@
-import ./books { Length, Weight }
+import ./piles { Step }
 
 const ledger = Placed { book: Book { length: 10, weight: 4 }, offset: 5 }
 
@@ -32,21 +32,11 @@ test "a range can be empty" {
   expect safe_range(leaning, 2, Book { length: 10, weight: 1 }).count() == 0
 }
 
-data Step { book: Book, level: u8, choice: u8 }
-
 test "the range is just the offsets that stand when they're tried" (steps: List<Step>) {
-  var pile = List<Placed>()
-  for step in steps.first_items(13) {
-    level = Int(step.level) % (pile.size + 1)
-    range = safe_range(pile, level, step.book)
+  for stage in piles.stages(steps) {
+    range = safe_range(stage.pile, stage.level, stage.step.book)
     for offset in -150..=150 {
-      var tried = copy pile
-      tried.insert(level, Placed { book: step.book, offset })
-      expect range.has(offset) == (balance.failed_level(tried) is none)
+      expect range.has(offset) == (balance.failed_level(stage.pile_with_book_at(offset)) is none)
     }
-
-    if range.is_empty() { continue }
-    offset = range.high - Int(step.choice) % range.count()
-    pile.insert(level, Placed { book: step.book, offset })
   }
 }

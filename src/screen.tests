@@ -1,3 +1,5 @@
+import ./piles
+
 const names = Names { first: "Ann", second: "Bo" }
 
 // Both players center each book on the edge, for as long as the game lasts.
@@ -18,17 +20,8 @@ test "a game that runs out of turns ends with the score" {
 }
 
 test "a player who can't go on top is told whether a slip would do" {
-  long = Volume { title: :tax, length: 10 }
-  stub = Volume { title: :haiku, length: 2 }
-  var game = Game.new([long, stub, long], List.filled(9, long))
-  slip = Move { slot: :a, level: 0, offset: 5 }
   has_slips = each(true, false)
-  for _ in 0..(if has_slips { 2 } else { 4 }) { game.play(slip) }
-
-  // This leaves room for a stub that's wholly past the edge, and for nothing on top of it.
-  game.play(Move { slot: :a, level: game.pile.size, offset: 4 })
-  game.play(Move { slot: :b, level: game.pile.size, offset: 5 })
-
+  var game = piles.game_with_no_room_on_top(has_slips)
   expect cart(game)[0].ends_with("safe: none")
   if has_slips {
     expect cart(game).last() == "Nothing is safe on top, but a slip is."

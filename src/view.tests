@@ -1,11 +1,5 @@
-import ./books { Book, Length }
-import ./balance { Offset }
 import ./physics
-import ./safe
-
-fn at(offset: Offset, length: Length, weight: Weight) -> Placed {
-  Placed { book: Book { length, weight }, offset }
-}
+import ./piles { Step, at }
 
 test "the side view shows each level's margins and center" {
   expect side_view([at(5, 10, 4), at(5, 12, 8), at(14, 20, 1)]).join("\n") == """
@@ -97,24 +91,16 @@ test "a center that's drawn beyond every book still fits in the picture" {
   expect_true_picture([at(-44, 40, 1), at(9, 10, 1), at(10, 1, 1)])
 }
 
-data Step { book: Book, level: u8, choice: u8, excess: Length }
-
 // A pile that's drawn at random nearly always fails at its top. These are built to stand, and then
 // pushed over each way, so that any level can be the one.
 test "the margins, the picture and a collapse's distance match the pile" (steps: List<Step>) {
-  var pile = List<Placed>()
-  for step in steps.first_items(13) {
-    level = Int(step.level) % (pile.size + 1)
-    range = safe.safe_range(pile, level, step.book)
-    if range.is_empty() { continue }
-    for offset in [range.low - step.excess, range.low, range.high, range.high + step.excess] {
-      var tried = copy pile
-      tried.insert(level, Placed { book: step.book, offset })
-      expect_true_picture(tried)
+  for stage in piles.stages(steps) {
+    next = stage.next_pile() else continue
+    (low, high, excess) = (stage.range.low, stage.range.high, stage.step.excess)
+    for offset in [low - excess, low, high, high + excess] {
+      expect_true_picture(stage.pile_with_book_at(offset))
     }
 
-    offset = range.high - Int(step.choice) % range.count()
-    pile.insert(level, Placed { book: step.book, offset })
-    expect_true_picture(pile)
+    expect_true_picture(next)
   }
 }
