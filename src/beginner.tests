@@ -1,4 +1,5 @@
 import ./command
+import ./samples { cornering_game }
 
 // What Pip plays after these moves, which have ", " between them.
 fn reply(seed: Int, moves: Str) -> Text? {
@@ -37,5 +38,5 @@ test "with nothing safe on top, it takes the middle of the first range that `sli
 }
 
 test "with nothing safe on top and no slips left, it has no move" {
-  expect reply(18, "A -2, slip A 1 -3, C 1, C 7, B -3, B 8, C -5, slip B 8 5, A 3") is none
+  expect reply(18, cornering_game.lines().join(", ")) is none
 }

@@ -5,6 +5,7 @@ import server/scenarios { becomes_true, read_file, run_command, start_command, w
 import ./game { Player, Slot }
 import ./referee { Outcome, Seat }
 import ./rival { Skill }
+import ./samples { collapse, cornering_game, drawn_game, first_players_lines, save_text }
 
 // Seed 1 deals A: 8 cm, 700 g; B: 12 cm, 500 g; and C: 10 cm, 600 g.
 const two_players = "--seed 1 --rival human"
@@ -358,10 +359,9 @@ test "the last screen counts each undo that worked" with scenarios {
   })
 }
 
-const collapse = "B 6\nC 6\n"
-
-// With seed 9, this is a draw against Miss Dewey.
-const full_game = "B 6\nB 9\nB 10\nB 11\nA 7\nslip A 1 11\n"
+// With seed 9, these lines draw against Miss Dewey.
+const drawing_lines = first_players_lines(drawn_game)
+const full_game = drawing_lines.join("")
 
 test "after the last screen, any other line is told that the game is over" with scenarios {
   (arguments, earlier) = each((two_players, collapse), ("--seed 9", full_game))
@@ -405,12 +405,7 @@ test "the move that ended the game can be taken back" with scenarios {
       "A 5\n",
       "Took back turn 8.",
     ),
-    (
-      "--seed 9",
-      full_game.trim_suffix("slip A 1 11\n"),
-      "slip A 1 11\n",
-      "Took back turns 11 and 12.",
-    ),
+    ("--seed 9", drawing_lines[..5].join(""), drawing_lines[5], "Took back turns 11 and 12."),
   )
   with_tool(() => {
     expect output_of(arguments, earlier + move).ends_with("{game_over}\n")
@@ -421,22 +416,18 @@ test "the move that ended the game can be taken back" with scenarios {
 
 test "save writes the setup and the moves that stand, and play goes on" with scenarios {
   (arguments, earlier, saved) = each(
-    ("--seed 1", "", "seed 1\nrival normal\nseat first\ntake-backs 0\n"),
+    ("--seed 1", "", save_text(1, "normal")),
     (
       "--seed 1 --rival easy --second",
       "b 5\nundo\nslip c 1 +3\n",
-      "seed 1\nrival easy\nseat second\ntake-backs 1\nB 6\nslip C 1 3\nB 9\n",
+      save_text(1, "easy", "second", take_backs: 1, moves: "B 6\nslip C 1 3\nB 9\n"),
     ),
-    (
-      "{two_players} --second",
-      collapse,
-      "seed 1\nrival human\nseat second\ntake-backs 0\n{collapse}",
-    ),
+    ("{two_players} --second", collapse, save_text(1, "human", "second", moves: collapse)),
   )
   with_tool(() => {
     (_, some(rest)) = reply_to(arguments, "\nlook\n", earlier).cut('\n') else panic("no reply")
     expect reply_to(arguments, "SAVE  My Duel.txt \nlook\n", earlier) == "Saved.\n{rest}"
-    expect read_file("My Duel.txt") == "Books Over the Edge\n{saved}"
+    expect read_file("My Duel.txt") == saved
   })
 }
 
@@ -469,15 +460,11 @@ test "a name that's typed as for a shell is refused, even after the last screen"
   })
 }
 
-fn new_game(seed: Int, rival_name: Str = "normal") -> Text {
-  "Books Over the Edge\nseed {seed}\nrival {rival_name}\nseat first\ntake-backs 0\n"
-}
-
 test "notes that begin with the game's title, or follow a real save, aren't saved over"
     with scenarios {
   notes = each(
     "Books Over the Edge\n\nMy essay on the game\n",
-    "{new_game(2, "human")}C 6\nC 7\nTry C 13 next time\n",
+    save_text(2, "human", moves: "C 6\nC 7\nTry C 13 next time\n"),
   )
   with_tool(() => {
     write_file("essay", notes)
@@ -495,7 +482,7 @@ test "a name is used just as it's typed, unless it begins with ~ or a quote" wit
       if ["~", "\"", "'"].any(start => name.starts_with(start)) {
         expect reply == bad_name and read_file(name) is none
       } else {
-        expect reply == "Saved." and read_file(name) == new_game(1)
+        expect reply == "Saved." and read_file(name) == save_text(1)
       }
     }
   })
@@ -503,9 +490,9 @@ test "a name is used just as it's typed, unless it begins with ~ or a quote" wit
 
 test "an old save that has quotes in its name can be resumed, and saved over" with scenarios {
   with_tool(() => {
-    write_file("\"my game\"", "{new_game(1, "human")}B 6\n")
+    write_file("\"my game\"", save_text(1, "human", moves: "B 6\n"))
     expect output_of("--resume '\"my game\"'", "undo\nB 5\nsave ./\"my game\"\n").contains("Saved.")
-    expect read_file("\"my game\"") == new_game(1, "human").replace("backs 0", "backs 1") + "B 5\n"
+    expect read_file("\"my game\"") == save_text(1, "human", take_backs: 1, moves: "B 5\n")
   })
 }
 
@@ -524,8 +511,8 @@ test "if two games are saved to one file at once, it holds one that was said to 
       sim.pause_at_file_operation(operation, 5s, () => saves_seed(1), _ => saves_seed(2))
 
     if operation == 40 { expect second is none }  // So no operation was left out.
-    expect (first and read_file("duel.txt") == new_game(1))
-      or (second == true and read_file("duel.txt") == new_game(2))
+    expect (first and read_file("duel.txt") == save_text(1))
+      or (second == true and read_file("duel.txt") == save_text(2))
   })
 }
 
@@ -561,7 +548,7 @@ test "a resumed game lists its moves, and goes on as if it had never stopped" wi
 
 test "the computer moves in a resumed game if it's its turn" with scenarios {
   with_tool(() => {
-    write_file("duel.txt", "{new_game(1, "hard")}B 6\n")
+    write_file("duel.txt", save_text(1, "hard", moves: "B 6\n"))
     expect after_help(output_of("--resume duel.txt", ""))
       == "1. You: B 6 (1 point)\n" + reply_to("--seed 1 --rival hard", "B 6\n")
         .trim_prefix("You put \"A Weekend in Pisa\" on top, at +6. A record, for 1 point!\n")
@@ -577,18 +564,18 @@ fn error_of(arguments: Str) -> Text {
 test "a refused file is named, with its first bad line" with scenarios {
   (contents, reason) = each(
     ("", "line 1: Expected \"Books Over the Edge\"."),
-    (new_game(1, "cat"), "line 3: Expected a line such as \"rival easy\"."),
+    (save_text(1, "cat"), "line 3: Expected a line such as \"rival easy\"."),
     (
-      "{new_game(1, "human")}B 6\nslip A 1 -20\nA 4\n",
+      save_text(1, "human", moves: "B 6\nslip A 1 -20\nA 4\n"),
       "line 7: That book wouldn't reach the book above it.",
     ),
     (
-      "{new_game(1, "easy")}{collapse}",
+      save_text(1, "easy", moves: collapse),
       "line 7: The computer has a safe move, and this isn't one.",
     ),
-    ("{new_game(1, "human")}{collapse}A 4\n", "line 8: The game is over."),
+    (save_text(1, "human", moves: "{collapse}A 4\n"), "line 8: The game is over."),
     (
-      new_game(1).pad_end(4096),
+      save_text(1).pad_end(4096),
       "line 6: Expected a move on this pile, such as \"B 6\" or \"slip A 1 -2\".",
     ),
   )
@@ -601,9 +588,9 @@ test "a refused file is named, with its first bad line" with scenarios {
 
 test "a save that's cut short in its last line is refused there" with scenarios {
   (contents, number) = each(
-    ("{new_game(2, "human")}C 6\nC 7\nC 1", 8),
-    ("Books Over the Edge\nseed 2\nrival human\nseat first\ntake-backs 1", 5),
-    (new_game(1, "hard").replace("\n", "\r\n") + "B 6", 6),
+    (save_text(2, "human", moves: "C 6\nC 7\nC 1"), 8),
+    (save_text(2, "human", take_backs: 1).trim_suffix("\n"), 5),
+    (save_text(1, "hard", moves: "B 6").replace("\n", "\r\n"), 6),
   )
   reason = "This line has no ending, so the file may have been cut short."
   with_tool(() => {
@@ -616,7 +603,7 @@ test "a file that's too large, or can't be read, is refused" with scenarios {
   (name, reason) =
     each(("large.txt", "too large"), ("missing.txt", "no such file"), (".", "folder"))
   with_tool(() => {
-    write_file("large.txt", new_game(1).pad_end(4097))
+    write_file("large.txt", save_text(1).pad_end(4097))
     message = error_of("--resume {name}")
     expect message.contains("\"{name}\"") and message.contains(reason)
   })
@@ -624,7 +611,7 @@ test "a file that's too large, or can't be read, is refused" with scenarios {
 
 test "a resumed game can't be set up again, even in the same way" with scenarios {
   with_tool(() => {
-    write_file("duel.txt", new_game(1))
+    write_file("duel.txt", save_text(1))
     option = each("--seed 1", "--rival normal", "--second")
     expect error_of("--resume duel.txt {option}").contains("--resume can't be used")
   })
@@ -935,7 +922,7 @@ test "a session that's saved twice, and then resumed and taken back to the start
 
 test "a session that's resumed on the computer's turn, and saved over its own file" with scenarios {
   with_tool(() => {
-    write_file("duel.txt", new_game(1, "hard").replace("\n", "\r\n") + "B 6\r\n")
+    write_file("duel.txt", save_text(1, "hard", moves: "B 6\n").replace("\n", "\r\n"))
     write_file("notes.txt", "Overdue: Know Your Moths\n")
     expect dialogue(
       "--resume duel.txt",
@@ -956,28 +943,31 @@ test "a session that's resumed on the computer's turn, and saved over its own fi
       You: 0 points, 2 slips. Mr. Borges: 0 points, 2 slips.
       The books go back on their shelves, with the game unfinished.
       """
-    expect read_file("duel.txt") == "{new_game(1, "hard")}B 6\nB 7\n"
+    expect read_file("duel.txt") == save_text(1, "hard", moves: "B 6\nB 7\n")
   })
 }
 
+const drawn_game_listed = """
+  1. You: B 6 (1 point)
+  2. Miss Dewey: B 7 (1 point)
+  3. You: B 9 (2 points)
+  4. Miss Dewey: B 10 (1 point)
+  5. You: B 10
+  6. Miss Dewey: B 11 (1 point)
+  7. You: B 11
+  8. Miss Dewey: A -6
+  9. You: A 7
+  10. Miss Dewey: slip C 8 7
+  11. You: slip A 1 11
+  12. Miss Dewey: slip B 11 11
+  """
+
 test "a session that's resumed at the last screen" with scenarios {
-  saved = new_game(9)
-    + "B 6\nB 7\nB 9\nB 10\nB 10\nB 11\nB 11\nA -6\nA 7\nslip C 8 7\nslip A 1 11\nslip B 11 11\n"
+  saved = save_text(9, moves: drawn_game)
   with_tool(() => {
     write_file("done.txt", saved)
     expect dialogue("--resume done.txt", "try A 11; save copy.txt; undo; slip A 1 11") == """
-      1. You: B 6 (1 point)
-      2. Miss Dewey: B 7 (1 point)
-      3. You: B 9 (2 points)
-      4. Miss Dewey: B 10 (1 point)
-      5. You: B 10
-      6. Miss Dewey: B 11 (1 point)
-      7. You: B 11
-      8. Miss Dewey: A -6
-      9. You: A 7
-      10. Miss Dewey: slip C 8 7
-      11. You: slip A 1 11
-      12. Miss Dewey: slip B 11 11
+      {drawn_game_listed}
       Closing time, and the pile still stands.
       Record +11. You scored 3. Miss Dewey scored 3.
       It's a draw.
@@ -1117,7 +1107,7 @@ test "a session of a whole game, in which Pip keeps its slips" with scenarios {
 
 test "a session that's resumed from a save with a slip by Pip, and taken back to the start"
     with scenarios {
-  saved = new_game(11, "easy") + "A -1\nslip A 2 1\nC 4\nC 9\nB -5\n"
+  saved = save_text(11, "easy", moves: "A -1\nslip A 2 1\nC 4\nC 9\nB -5\n")
   with_tool(() => {
     write_file("duel.txt", saved)
     expect dialogue("--resume duel.txt", "moves; undo; undo; undo; A -1; moves; quit") == """
@@ -1155,20 +1145,24 @@ test "a session that's resumed from a save with a slip by Pip, and taken back to
   })
 }
 
+const cornering_game_listed = """
+  1. You: A -2
+  2. Pip: slip A 1 -3
+  3. You: C 1
+  4. Pip: C 7 (2 points)
+  5. You: B -3
+  6. Pip: B 8 (1 point)
+  7. You: C -5
+  8. Pip: slip B 8 5
+  9. You: A 3
+  """
+
 test "a session that's resumed with Pip cornered" with scenarios {
-  saved = new_game(18, "easy") + "A -2\nslip A 1 -3\nC 1\nC 7\nB -3\nB 8\nC -5\nslip B 8 5\nA 3\n"
+  saved = save_text(18, "easy", moves: cornering_game)
   with_tool(() => {
     write_file("duel.txt", saved)
     expect dialogue("--resume duel.txt", "moves; quit") == """
-      1. You: A -2
-      2. Pip: slip A 1 -3
-      3. You: C 1
-      4. Pip: C 7 (2 points)
-      5. You: B -3
-      6. Pip: B 8 (1 point)
-      7. You: C -5
-      8. Pip: slip B 8 5
-      9. You: A 3
+      {cornering_game_listed}
       Cornered! Pip put "Lost Bookmarks" on top, at +9.
       CRASH! Heads turn all over the reading room.
       Level 3 fails: the center of weight of levels 3 to 11 is
@@ -1176,15 +1170,7 @@ test "a session that's resumed with Pip cornered" with scenarios {
       Pip toppled the pile.
       Record +8. You scored 0. Pip scored 3.
       You won!
-      1. You: A -2
-      2. Pip: slip A 1 -3
-      3. You: C 1
-      4. Pip: C 7 (2 points)
-      5. You: B -3
-      6. Pip: B 8 (1 point)
-      7. You: C -5
-      8. Pip: slip B 8 5
-      9. You: A 3
+      {cornering_game_listed}
       10. Pip: A 9 (toppled)
       """
     expect output_of("--resume duel.txt", "save duel.txt\n").contains("Saved.")
@@ -1193,10 +1179,7 @@ test "a session that's resumed with Pip cornered" with scenarios {
 
 test "a session of a whole game against Miss Dewey" with scenarios {
   with_tool(() => {
-    expect dialogue(
-      "--seed 9 --rival normal",
-      "B 6; B 9; B 10; B 11; A 7; slip A 1 11; moves; quit",
-    ) == """
+    expect dialogue("--seed 9 --rival normal", "{full_game}moves; quit") == """
       Turn 1 of 12. The record is +5.
       You: 0 points, 2 slips. Miss Dewey: 0 points, 2 slips.
       You put "Lost Bookmarks" on top, at +6. A record, for 1 point!
@@ -1225,18 +1208,7 @@ test "a session of a whole game against Miss Dewey" with scenarios {
       Closing time, and the pile still stands.
       Record +11. You scored 3. Miss Dewey scored 3.
       It's a draw.
-      1. You: B 6 (1 point)
-      2. Miss Dewey: B 7 (1 point)
-      3. You: B 9 (2 points)
-      4. Miss Dewey: B 10 (1 point)
-      5. You: B 10
-      6. Miss Dewey: B 11 (1 point)
-      7. You: B 11
-      8. Miss Dewey: A -6
-      9. You: A 7
-      10. Miss Dewey: slip C 8 7
-      11. You: slip A 1 11
-      12. Miss Dewey: slip B 11 11
+      {drawn_game_listed}
       """
   })
 }
@@ -1262,15 +1234,15 @@ test "a session in which Mr. Borges can't score, and leaves the least room" with
 test "a session that tries to save over six files, of which one is a good save" with scenarios {
   others: List<(Text, Text)> = [
     ("essay", "Books Over the Edge\n\nMy essay on the game\n"),
-    ("plan.txt", "{new_game(2, "human")}C 6\nC 7\nTry C 13 next time\n"),
+    ("plan.txt", save_text(2, "human", moves: "C 6\nC 7\nTry C 13 next time\n")),
     ("big", "Books Over the Edge\n" + List.filled_by(1100, at => "{at + 1}\n").join("")),
-    ("cut.txt", "{new_game(2, "human")}C 6\nC 7\nC 1"),
-    ("illegal.txt", "{new_game(1, "human")}B 6\nslip A 1 -20\n"),
+    ("cut.txt", save_text(2, "human", moves: "C 6\nC 7\nC 1")),
+    ("illegal.txt", save_text(1, "human", moves: "B 6\nslip A 1 -20\n")),
   ]
   with_tool(() => {
     for (name, contents) in others { write_file(name, contents) }
 
-    write_file("other.txt", new_game(2, "human").replace("backs 0", "backs 3") + "C 6\nC 7\n")
+    write_file("other.txt", save_text(2, "human", take_backs: 3, moves: "C 6\nC 7\n"))
     expect dialogue(
       two_players,
       "B 6; save essay; save plan.txt; save big; save cut.txt; save illegal.txt; save other.txt; quit",
@@ -1290,7 +1262,7 @@ test "a session that tries to save over six files, of which one is a good save" 
       """
     for (name, contents) in others { expect read_file(name) == contents }
 
-    expect read_file("other.txt") == "{new_game(1, "human")}B 6\n"
+    expect read_file("other.txt") == save_text(1, "human", moves: "B 6\n")
     expect dialogue("--resume other.txt", "quit") == resumed_after_one_move
     expect error_of("--resume cut.txt").contains("line 8: This line has no ending")
   })

@@ -3,12 +3,13 @@ import system { FakeDisk }
 import ./duel { Setup, TakeBacks }
 import ./game { Move }
 import ./rival { Skill }
+import ./samples { save_text }
 
 with Fs, Disk, FileInfo, FileControl = FakeDisk.new()
 
 const fresh = Duel.new(Setup { seed: 1, rival: :easy, seat: :first })
-const new_text = "Books Over the Edge\nseed 1\nrival easy\nseat first\ntake-backs 0\n"
-const old_text = "Books Over the Edge\nseed 2\nrival hard\nseat first\ntake-backs 0\nB 6\n"
+const new_text = save_text(1, "easy")
+const old_text = save_text(2, "hard", moves: "B 6\n")
 
 test "a good save of a different game is replaced" {
   io.save("duel", old_text.replace("\n", each("\n", "\r\n")))

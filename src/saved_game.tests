@@ -1,20 +1,18 @@
 import random
 import ./game { Slot }
 import ./rival { Skill }
-
-fn file_of(seed: Int, rival_name: Str, seat: Str = "first", moves: Str = "") -> Text {
-  "Books Over the Edge\nseed {seed}\nrival {rival_name}\nseat {seat}\ntake-backs 0\n{moves}"
-}
+import ./samples { collapse, cornering_game, drawn_game, save_text }
 
 fn bad_line(contents: [u8]) -> Int? {
   _ = decode(contents) catch bad { return bad.number }
   none
 }
 
-const good = file_of(1, "human", moves: "B 6\nslip A 1 2\n")
+const good_moves = "B 6\nslip A 1 2\n"
+const good = save_text(1, "human", moves: good_moves)
 
 test "lines may end in CRLF, and the last needs its ending too" {
-  saved = each(good, file_of(-7, "hard", "second"))
+  saved = each(good, save_text(-7, "hard", "second"))
   ending = each("\n", "\r\n")
   text = saved.replace("\n", ending)
   expect encode(decode(text)) == saved
@@ -24,10 +22,10 @@ test "lines may end in CRLF, and the last needs its ending too" {
 test "any other reason to refuse a file comes before a missing ending" {
   (contents, number, reason) = each(
     ("Books Over the Edge", 2, "Expected a line such as \"seed 1\"."),
-    (file_of(2, "human", moves: "C 6\nC 99\nC 1"), 7, "That book wouldn't rest on anything."),
-    (file_of(2, "human", moves: "C 6\nC 99"), 7, "That book wouldn't rest on anything."),
+    (save_text(2, "human", moves: "C 6\nC 99\nC 1"), 7, "That book wouldn't rest on anything."),
+    (save_text(2, "human", moves: "C 6\nC 99"), 7, "That book wouldn't rest on anything."),
     (
-      file_of(2, "human", moves: "C 6\r"),
+      save_text(2, "human", moves: "C 6\r"),
       6,
       "Expected a move on this pile, such as \"B 6\" or \"slip A 1 -2\".",
     ),
@@ -63,32 +61,29 @@ test "a move that the rules refuse is named, even if a worse line follows" {
     ("slip A 1 6\n", 6),
     ("B 6\nslip A 1 -20\nA 4\n", 7),
     ("slip A 1 0\n".repeat(5), 10),
-    ("B 6\nC 6\nA 4\n", 8),
-    (
-      "B 6\nB 7\nB 9\nB 10\nB 10\nB 11\nB 11\nA -6\nA 7\nslip C 8 7\nslip A 1 11\nslip B 11 11\nC 7\n",
-      18,
-    ),
+    ("{collapse}A 4\n", 8),
+    ("{drawn_game}C 7\n", 18),
   )
   seed = if number == 18 { 9 } else { 1 }
-  expect bad_line(file_of(seed, "human", moves: moves + each("", "nonsense\n"))) == number
+  expect bad_line(save_text(seed, "human", moves: moves + each("", "nonsense\n"))) == number
 }
 
 test "a person may topple the pile with a safe move to hand, but the computer may not" {
-  expect bad_line(file_of(1, "easy", "first", "B 6\nC 6\n")) == 7
-  expect bad_line(file_of(1, "easy", "second", "B 7\n")) == 6
-  expect bad_line(file_of(1, "easy", "second", "slip A 1 -4\n")) == 6
-  expect decode(file_of(1, "easy", "second", "B 6\nC 6\n")).game.has_collapsed()
-  expect decode(file_of(1, "human", each("first", "second"), "B 6\nC 6\n")).game.has_collapsed()
+  expect bad_line(save_text(1, "easy", "first", moves: collapse)) == 7
+  expect bad_line(save_text(1, "easy", "second", moves: "B 7\n")) == 6
+  expect bad_line(save_text(1, "easy", "second", moves: "slip A 1 -4\n")) == 6
+  expect decode(save_text(1, "easy", "second", moves: collapse)).game.has_collapsed()
+  expect decode(save_text(1, "human", each("first", "second"), moves: collapse)).game
+    .has_collapsed()
 }
 
 test "the computer's moves are played as written, and not chosen again" {
-  saved = file_of(1, "hard", moves: "B 6\nA -2\n")
+  saved = save_text(1, "hard", moves: "B 6\nA -2\n")
   expect encode(decode(saved)) == saved
 }
 
 test "Pip's slips are played as written, even where it had a safe move on top" {
-  moves = "A -2\nslip A 1 -3\nC 1\nC 7\nB -3\nB 8\nC -5\nslip B 8 5\nA 3\n"
-  saved = file_of(18, "easy", moves: moves)
+  saved = save_text(18, "easy", moves: cornering_game)
   duel = decode(saved)
   expect encode(duel) == saved
   expect duel.turns[1].before.has_safe_offset(2)
@@ -96,7 +91,7 @@ test "Pip's slips are played as written, even where it had a safe move on top" {
 }
 
 test "the count of take-backs can't overflow" {
-  var duel = decode(good.replace("take-backs 0", "take-backs 9223372036854775806"))
+  var duel = decode(save_text(1, "human", take_backs: 9223372036854775806, moves: good_moves))
   for _ in 0..2 {
     expect duel.undo() is not none
     expect decode(encode(duel)).take_backs == 9223372036854775807

@@ -1,0 +1,28 @@
+// Saved games that the tests of several modules share. They're spelled out here, and mustn't come
+// from the code that writes a save.
+
+// Each of the moves needs its line ending.
+pub fn save_text(
+  seed: Int,
+  rival: Str = "normal",
+  seat: Str = "first",
+  take_backs: Int = 0,
+  moves: Str = "",
+) -> Text {
+  "Books Over the Edge\nseed {seed}\nrival {rival}\nseat {seat}\ntake-backs {take_backs}\n{moves}"
+}
+
+// With seed 1, the second of these moves topples the pile.
+pub const collapse = "B 6\nC 6\n"
+
+// With seed 9, a whole game that ends in a draw. The second player's moves are Miss Dewey's.
+pub const drawn_game =
+  "B 6\nB 7\nB 9\nB 10\nB 10\nB 11\nB 11\nA -6\nA 7\nslip C 8 7\nslip A 1 11\nslip B 11 11\n"
+
+// With seed 18, the second player spends both slips, and is then cornered.
+pub const cornering_game = "A -2\nslip A 1 -3\nC 1\nC 7\nB -3\nB 8\nC -5\nslip B 8 5\nA 3\n"
+
+// What the first player types in one of these games.
+pub fn first_players_lines(moves: Str) -> List<Text> {
+  moves.lines().chunks(2).map(pair => "{pair[0]}\n")
+}
