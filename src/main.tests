@@ -1,21 +1,21 @@
 // These tests run the real main on a simulated machine.
 import random
 import sim
-import server/scenarios { becomes_true, read_file, run_command, start_command, write_file }
+import server/scenarios { read_file, run_command, write_file }
 import ./game { Player, Slot }
 import ./referee { Outcome, Seat }
 import ./rival { Skill }
 import ./samples { collapse, cornering_game, drawn_game, first_players_lines, save_text }
 
 // Seed 1 deals A: 8 cm, 700 g; B: 12 cm, 500 g; and C: 10 cm, 600 g.
-const two_players = "--seed 1 --rival human"
+pub const two_players = "--seed 1 --rival human"
 
-const game_over = "Game over. Type undo, moves, save FILE or quit:"
+pub const game_over = "Game over. Type undo, moves, save FILE or quit:"
 
-fn with_tool(scene: fn()) { scenarios.run(main, autostart: false, scene) }
+pub fn with_tool(scene: fn()) { scenarios.run(main, autostart: false, scene) }
 
 // Every line of every game that's played here has to fit in 80 columns.
-fn output_of(arguments: Str, input: Str) -> Text {
+pub fn output_of(arguments: Str, input: Str) -> Text {
   result = run_command(arguments, input: input)
   expect result.exit_code == 0 and result.stderr == ""
   for line in result.stdout.lines() { expect line.size <= 80 }
@@ -23,109 +23,38 @@ fn output_of(arguments: Str, input: Str) -> Text {
   result.stdout
 }
 
-test "a game opens with its seed and the help" with scenarios {
-  with_tool(() => {
-    expect output_of(two_players, "").starts_with("""
-      BOOKS OVER THE EDGE (seed 1)
-
-      Take turns to draft a book from the cart and add it to the pile. A book's
-      offset is how far its front end is past the table's edge, in centimeters.
-
-        A 6           put book A on top, at offset +6
-        slip A 2 -1   slip book A in under level 2, at offset -1
-        try A 6       see what a move or a slip would do, without making it
-        slips         list the safe ranges for slips
-        look          show the pile again
-        undo          take back your last move
-        moves         list the moves so far
-        save FILE     keep the game, to go on later with --resume FILE
-        help, quit
-
-      A book on top that beats the record scores a point for each centimeter that it
-      adds. A slip scores nothing and can't pass the record, and you have 2.
-      The higher score after 12 turns wins, but whoever topples the pile loses.
-
-      In the side view, each o is the center of weight of that book and all above
-      it. It has to stay over the book below, and the margins say how far it may
-      move. Books drawn with - are light, = middling and # heavy.
-
-      Turn 1 of 12.
-      """)
-  })
+pub fn error_of(arguments: Str) -> Text {
+  result = run_command(arguments)
+  expect result.exit_code == 2 and result.stdout == ""
+  result.stderr
 }
 
-test "the first turn shows the pile, the cart and the safe ranges" with scenarios {
-  with_tool(() => {
-    expect output_of(two_players, "slips\nquit\n").ends_with("""
-      Turn 1 of 12. The record is +5.
-      Player 1: 0 points, 2 slips. Player 2: 0 points, 2 slips.
-                           margin, cm
-      level weight offset  back front
-          1  400 g     +5 100.0     0    [===o====]
-                                      TTTTTTTT....:
-                                      table ||    5
-
-        A  The Joy of Bricks     8 cm, 700 g   safe: -1 to +4
-        B  A Weekend in Pisa    12 cm, 500 g   safe: +1 to +6    scores up to 1
-        C  Yet More Whales      10 cm, 600 g   safe: 0 to +5
-        Next onto the cart: 14 cm, 500 g; 14 cm, 700 g; 16 cm, 400 g
-      Player 1 to move:
-      under level   A            B            C
-                1   0 to +4      0 to +5      0 to +5
-      Player 1 to move:
-      The books go back on their shelves, with the game unfinished.
-
-      """)
-  })
+// All that's printed for these lines, if they're typed after the earlier ones.
+pub fn reply_to(arguments: Str, lines: Str, earlier: Str = "") -> Text {
+  (before, _) = output_of(arguments, earlier).cut_text("The books go back on their shelves")
+  output_of(arguments, earlier + lines).strip_prefix(before) else panic("the games differ")
 }
 
-test "a collapse names its level and ends the game" with scenarios {
-  with_tool(() => {
-    output = output_of(two_players, "b 6\nc 6\n")
-    expect output.contains(
-      "Player 1 put \"A Weekend in Pisa\" on top, at +6. A record, for 1 point!"
-    )
-    expect output.ends_with("""
-      Level 1 fails: the center of weight of levels 1 to 3 is
-      2/5 cm past the front edge of the table.
-      Player 2 toppled the pile.
-      Record +6. Player 1 scored 1. Player 2 scored 0.
-      Player 1 won!
-      {game_over}
-
-      """)
-  })
+// All that's printed after the title and the help.
+pub fn after_help(output: Str) -> Text {
+  (_, some(rest)) = output.cut_text("{screen.help}\n") else panic("there's no help")
+  rest
 }
 
-const unknown_line = "Type a book and an offset, such as \"A 6\", or \"help\"."
-
-test "a mistake gets one line, and the same player is asked again" with scenarios {
-  (line, message) = each(
-    ("", unknown_line),
-    ("slip A 1", "A slip needs a book, a level and an offset, such as \"slip A 1 4\"."),
-    ("D 1", "The books on the cart are A, B and C."),
-    ("slip a 2 0", "A level is one of the numbers at the left of the side view."),
-    ("B x", "An offset is a whole number of centimeters past the edge, such as 6 or -2."),
-    ("A 1000", "That's nowhere near the pile."),
-    ("slip a 1 6", "A slipped book can't stick out past the record."),
-    ("a 60", "That book wouldn't rest on anything."),
-  )
-  with_tool(() => {
-    plain = output_of(two_players, "b 6\n")
-    (before, after) = plain.cut_text("Player 1 to move:\n")
-    expect output_of(two_players, "{line}\nb 6\n")
-      == "{before}Player 1 to move:\n{message}\nPlayer 1 to move:\n{after else panic("no prompt")}"
+// What's said in reply to these lines, which have "; " between them. It leaves out the prompts, the
+// pile and the cart, which other tests compare in full.
+pub fn dialogue(arguments: Str, lines: Str) -> Text {
+  output = after_help(output_of(arguments, lines.replace("; ", "\n")))
+  said = output.lines().filter(line => {
+    is_picture = line.is_empty() or line.starts_with(" ") or line.starts_with("level weight")
+    not is_picture and not line.ends_with(" to move:") and line != game_over
   })
+
+  said.join("\n")
 }
 
 const misses_above = "That book wouldn't reach the book above it."
 const misses_below = "That book wouldn't rest on anything."
-
-// All that's printed for these lines, if they're typed after the earlier ones.
-fn reply_to(arguments: Str, lines: Str, earlier: Str = "") -> Text {
-  (before, _) = output_of(arguments, earlier).cut_text("The books go back on their shelves")
-  output_of(arguments, earlier + lines).strip_prefix(before) else panic("the games differ")
-}
 
 test "a slip that's under nothing is refused, and costs no turn, slip or book" with scenarios {
   with_tool(() => {
@@ -219,52 +148,12 @@ test "the computer doesn't move after a slip that misses the book above" with sc
   })
 }
 
-test "a line of over 4,096 bytes is one mistake, and no part of it is played" with scenarios {
-  size = each(4097, 4098, 8192, 8193, 200_000)
-  ending = each("\n", "\r\n")
-  line = each("a 4".pad_end(size - ending.size), "a 4".pad_start(size - ending.size))
-  with_tool(() => {
-    expect output_of(two_players, "{line}{ending}b 6\n")
-      == output_of(two_players, "a\nb 6\n").replace(unknown_line, "That line is too long.")
-  })
-}
-
-test "a line of 4,096 bytes, with its newline, is played" with scenarios {
-  with_tool(() => {
-    expect output_of(two_players, "b 6\n".pad_start(4096)) == output_of(two_players, "b 6\n")
-  })
-}
-
-test "each line is answered before the next is read" with scenarios {
-  with_tool(() => {
-    process = start_command(two_players)
-    expect becomes_true(1s, () => process.stdout().ends_with("Player 1 to move:\n"))
-    process.type_text("b 6\n")
-    expect becomes_true(1s, () => process.stdout().ends_with("Player 2 to move:\n"))
-    process.close_input()
-    expect process.wait_for_exit(1s) == 0
-  })
-}
-
-test "help can be read again, and costs nothing" with scenarios {
-  with_tool(() => {
-    output = output_of(two_players, each("help\n", "?\n"))
-    expect output.contains("Player 1 to move:\n{screen.help}\nPlayer 1 to move:\n")
-  })
-}
-
 test "with no seed, deals differ, and the seed that's printed repeats the game" with scenarios {
   with_tool(() => {
     output = output_of("--second", "")
     seed = output.lines()[0].trim_prefix("BOOKS OVER THE EDGE (seed ").trim_suffix(")")
     expect output_of("--second --seed {seed}", "") == output
     expect output_of("--second", "") != output
-  })
-}
-
-test "nothing is played after quitting" with scenarios {
-  with_tool(() => {
-    expect output_of(two_players, "quit\nb 6\n") == output_of(two_players, "")
   })
 }
 
@@ -283,48 +172,6 @@ test "the computer answers a move, or opens the game if you go second" with scen
     opened = output_of("--seed 1 --rival hard --second", "")
     expect opened.contains("Turn 2 of 12") and not opened.contains("Turn 1 of 12")
     expect opened.contains("Mr. Borges: ") and opened.contains("You to move:")
-  })
-}
-
-test "trying a move shows what it would do, and changes nothing" with scenarios {
-  with_tool(() => {
-    output = output_of(two_players, "try b 5\ntry b 7\ntry a 99\nlook\n")
-    expect output.contains("""
-      That's safe, and would score 0 points.
-      It would leave your rival these:
-        A  The Joy of Bricks     8 cm, 700 g   safe: -3 to +4
-        B  Gravity: A Warning   14 cm, 500 g   safe: 0 to +8     scores up to 3
-      """)
-    expect output.contains("That would fall.\nLevel 1 fails")
-    expect output.contains("That book wouldn't rest on anything.")
-
-    (_, some(first_turn)) = output_of(two_players, "").cut_text("Turn 1 of") else panic("no turn")
-    expect output.ends_with(first_turn)
-  })
-}
-
-test "moves lists what each player did, with any points, and costs nothing" with scenarios {
-  (arguments, earlier, list) = each(
-    (two_players, "", "No moves yet.\nPlayer 1 to move:\n"),
-    (
-      two_players,
-      "b +6\nSLIP a 1 2\nA 99\ntry C 5\nc -1\n",
-      "1. Player 1: B 6 (1 point)\n2. Player 2: slip A 1 2\n3. Player 1: C -1\nPlayer 2 to move:\n",
-    ),
-    (
-      "--seed 1 --rival easy --second",
-      "slip C 1 3\n",
-      "1. Pip: B 6 (1 point)\n2. You: slip C 1 3\n3. Pip: B 9 (3 points)\nYou to move:\n",
-    ),
-    (
-      "--seed 4 --second",
-      "C 5\nundo\nslip A 1 2\n",
-      "1. Miss Dewey: C 6 (1 point)\n2. You: slip A 1 2\n3. Miss Dewey: A 9 (3 points)\nYou to move:\n",
-    ),
-  )
-  with_tool(() => {
-    expect reply_to(arguments, "moves\nlook\n", earlier)
-      == list + reply_to(arguments, "look\n", earlier)
   })
 }
 
@@ -516,12 +363,6 @@ test "if two games are saved to one file at once, it holds one that was said to 
   })
 }
 
-// All that's printed after the title and the help.
-fn after_help(output: Str) -> Text {
-  (_, some(rest)) = output.cut_text("{screen.help}\n") else panic("there's no help")
-  rest
-}
-
 test "a resumed game lists its moves, and goes on as if it had never stopped" with scenarios {
   (arguments, earlier) = each(
     ("--seed 1", ""),
@@ -553,12 +394,6 @@ test "the computer moves in a resumed game if it's its turn" with scenarios {
       == "1. You: B 6 (1 point)\n" + reply_to("--seed 1 --rival hard", "B 6\n")
         .trim_prefix("You put \"A Weekend in Pisa\" on top, at +6. A record, for 1 point!\n")
   })
-}
-
-fn error_of(arguments: Str) -> Text {
-  result = run_command(arguments)
-  expect result.exit_code == 2 and result.stdout == ""
-  result.stderr
 }
 
 test "a refused file is named, with its first bad line" with scenarios {
@@ -779,20 +614,6 @@ test "Pip slips a book when nothing else is safe, and that game can be resumed" 
   })
 }
 
-// Whole sessions of taking moves back, saving and resuming, as the owner gave them.
-
-// What's said in reply to these lines, which have "; " between them. It leaves out the prompts, the
-// pile and the cart, which the tests above compare in full.
-fn dialogue(arguments: Str, lines: Str) -> Text {
-  output = after_help(output_of(arguments, lines.replace("; ", "\n")))
-  said = output.lines().filter(line => {
-    is_picture = line.is_empty() or line.starts_with(" ") or line.starts_with("level weight")
-    not is_picture and not line.ends_with(" to move:") and line != game_over
-  })
-
-  said.join("\n")
-}
-
 test "a session of two people who take back moves and a collapse" with scenarios {
   with_tool(() => {
     expect dialogue(
@@ -987,8 +808,6 @@ test "a session that's resumed at the last screen" with scenarios {
     expect read_file("copy.txt") == saved
   })
 }
-
-// Whole sessions of Pip as a beginner, and of the other rivals, as the owner gave them.
 
 test "a session in which two books would score as much for Pip" with scenarios {
   with_tool(() => {
@@ -1228,8 +1047,6 @@ test "a session in which Mr. Borges can't score, and leaves the least room" with
       """
   })
 }
-
-// Whole sessions of keeping files safe, as the owner gave them.
 
 test "a session that tries to save over six files, of which one is a good save" with scenarios {
   others: List<(Text, Text)> = [
