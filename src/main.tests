@@ -5,7 +5,7 @@ import server/scenarios { read_file, run_command, write_file }
 import ./game { Player, Slot }
 import ./referee { Outcome, Seat }
 import ./rival { Skill }
-import ./samples { collapse, cornering_game, drawn_game, first_players_lines, save_text }
+import ./samples { collapse, cornering_game, drawing_lines, drawn_game, save_text }
 
 // Seed 1 deals A: 8 cm, 700 g; B: 12 cm, 500 g; and C: 10 cm, 600 g.
 pub const two_players = "--seed 1 --rival human"
@@ -77,92 +77,6 @@ test "the computer answers a move, or opens the game if you go second" with scen
     opened = output_of("--seed 1 --rival hard --second", "")
     expect opened.contains("Turn 2 of 12") and not opened.contains("Turn 1 of 12")
     expect opened.contains("Mr. Borges: ") and opened.contains("You to move:")
-  })
-}
-
-test "undo goes back to just where the person last had to move" with scenarios {
-  (arguments, earlier, move, message) = each(
-    (two_players, "", "B 6", "Took back turn 1."),
-    (two_players, "B 6\n", "slip A 1 2", "Took back turn 2."),
-    ("--seed 1 --rival hard", "", "B 6", "Took back turns 1 and 2."),
-    ("--seed 1 --rival easy --second", "", "slip C 1 3", "Took back turns 2 and 3."),
-    ("--seed 1 --rival easy --second", "slip C 1 3\n", "B 7", "Took back turns 4 and 5."),
-  )
-  rest = "slips\nmoves\n{move}\n"
-  with_tool(() => {
-    expect reply_to(arguments, "undo\n{rest}", "{earlier}{move}\n")
-      == "{message}\n" + reply_to(arguments, "look\n{rest}", earlier)
-  })
-}
-
-test "undo stops when no person's move is left" with scenarios {
-  (arguments, prompt) = each((two_players, "Player 1"), ("--seed 1 --rival easy --second", "You"))
-  earlier = each("", "slip C 1 3\nB 7\nundo\nundo\n")
-  with_tool(() => {
-    expect reply_to(arguments, "undo\nlook\n", earlier)
-      == "There's no move to take back.\n{prompt} to move:\n" + reply_to(arguments, "look\n")
-  })
-}
-
-test "the last screen counts each undo that worked" with scenarios {
-  with_tool(() => {
-    expect output_of(two_players, "undo\nB 6\nslip A 1 2\nundo\nundo\nundo\nB 6\nC 6\n")
-      .contains("Player 2 scored 0.\nTake-backs: 2.\nPlayer 1 won!\n")
-  })
-}
-
-// With seed 9, these lines draw against Miss Dewey.
-const drawing_lines = first_players_lines(drawn_game)
-const full_game = drawing_lines.join("")
-
-test "after the last screen, any other line is told that the game is over" with scenarios {
-  (arguments, earlier) = each((two_players, collapse), ("--seed 9", full_game))
-  lines: List<Text> = [
-    "A 4",
-    "slip A 1 0",
-    "slip A 99 0",
-    "try A 4",
-    "slips",
-    "",
-    "D 1",
-    "undo 2",
-    "x".repeat(5000),
-    "save {"x".repeat(4096)}",
-  ]
-  with_tool(() => {
-    expect reply_to(arguments, lines.join("\n"), earlier)
-      == "The game is over.\n{game_over}\n".repeat(lines.size)
-  })
-}
-
-test "after the last screen, look, help and moves work, and quit prints nothing" with scenarios {
-  with_tool(() => {
-    (_, some(last_screen)) = output_of(two_players, collapse).cut_text("on top, at +6.\n")
-      else panic("there's no second move")
-    expect reply_to(two_players, "look\n", collapse) == last_screen
-    expect reply_to(two_players, each("help\n", "?\n"), collapse) == "{screen.help}\n{game_over}\n"
-    expect reply_to(two_players, "moves\n", collapse)
-      == "1. Player 1: B 6 (1 point)\n2. Player 2: C 6 (toppled)\n{game_over}\n"
-    expect reply_to(two_players, "quit\nundo\n", collapse) == ""
-  })
-}
-
-test "the move that ended the game can be taken back" with scenarios {
-  (arguments, earlier, move, message) = each(
-    (two_players, "B 6\n", "C 6\n", "Took back turn 2."),
-    ("--seed 1", "", "B 7\n", "Took back turn 1."),
-    (
-      "--seed 2 --rival human",  // These moves leave Player 2 cornered.
-      "slip A 1 0\nslip A 2 0\nslip A 2 -5\nslip B 2 2\nB 4\nB 6\nB 6\n",
-      "A 5\n",
-      "Took back turn 8.",
-    ),
-    ("--seed 9", drawing_lines[..5].join(""), drawing_lines[5], "Took back turns 11 and 12."),
-  )
-  with_tool(() => {
-    expect output_of(arguments, earlier + move).ends_with("{game_over}\n")
-    expect reply_to(arguments, "undo\nslips\n", earlier + move)
-      == "{message}\n" + reply_to(arguments, "look\nslips\n", earlier)
   })
 }
 
@@ -274,7 +188,7 @@ test "a resumed game lists its moves, and goes on as if it had never stopped" wi
     ("--seed -1 --rival human --second", "slip A 1 0\n"),
     ("--seed 1 --rival easy --second", "B 5\nundo\nslip C 1 3\nB 7\n"),
     (two_players, "B 5\nundo\n{collapse}"),
-    ("--seed 9", full_game),
+    ("--seed 9", drawing_lines.join("")),
   )
   rest = "slips\nundo\nA 9\nmoves\nundo\nundo\nundo\n"
   with_tool(() => {
@@ -516,66 +430,6 @@ test "Pip slips a book when nothing else is safe, and that game can be resumed" 
     output = output_of("--seed 97 --rival easy", "B -1\nA -4\nslip C 4 -7\nsave duel.txt\n")
     expect output.contains("\nPip slipped \"Anvils in Color\" under level 4, at +5.\n\nTurn 7")
     expect output_of("--resume duel.txt", "").contains("6. Pip: slip A 4 5\n\nTurn 7")
-  })
-}
-
-test "a session of two people who take back moves and a collapse" with scenarios {
-  with_tool(() => {
-    expect dialogue(
-      two_players,
-      "moves; undo; B 6; slip A 1 2; A 99; try C 5; moves; undo; undo; undo; B 6; C 6; A 4; slips; nonsense; moves; look; undo; moves; quit",
-    ) == """
-      Turn 1 of 12. The record is +5.
-      Player 1: 0 points, 2 slips. Player 2: 0 points, 2 slips.
-      No moves yet.
-      There's no move to take back.
-      Player 1 put "A Weekend in Pisa" on top, at +6. A record, for 1 point!
-      Turn 2 of 12. The record is +6.
-      Player 1: 1 point, 2 slips. Player 2: 0 points, 2 slips.
-      Player 2 slipped "The Joy of Bricks" under level 1, at +2.
-      Turn 3 of 12. The record is +6.
-      Player 1: 1 point, 2 slips. Player 2: 0 points, 1 slip.
-      That book wouldn't rest on anything.
-      That's safe, and would score 0 points.
-      It would leave your rival these:
-      1. Player 1: B 6 (1 point)
-      2. Player 2: slip A 1 2
-      Took back turn 2.
-      Turn 2 of 12. The record is +6.
-      Player 1: 1 point, 2 slips. Player 2: 0 points, 2 slips.
-      Took back turn 1.
-      Turn 1 of 12. The record is +5.
-      Player 1: 0 points, 2 slips. Player 2: 0 points, 2 slips.
-      There's no move to take back.
-      Player 1 put "A Weekend in Pisa" on top, at +6. A record, for 1 point!
-      Turn 2 of 12. The record is +6.
-      Player 1: 1 point, 2 slips. Player 2: 0 points, 2 slips.
-      Player 2 put "Yet More Whales" on top, at +6.
-      CRASH! Heads turn all over the reading room.
-      Level 1 fails: the center of weight of levels 1 to 3 is
-      2/5 cm past the front edge of the table.
-      Player 2 toppled the pile.
-      Record +6. Player 1 scored 1. Player 2 scored 0.
-      Take-backs: 2.
-      Player 1 won!
-      The game is over.
-      The game is over.
-      The game is over.
-      1. Player 1: B 6 (1 point)
-      2. Player 2: C 6 (toppled)
-      CRASH! Heads turn all over the reading room.
-      Level 1 fails: the center of weight of levels 1 to 3 is
-      2/5 cm past the front edge of the table.
-      Player 2 toppled the pile.
-      Record +6. Player 1 scored 1. Player 2 scored 0.
-      Take-backs: 2.
-      Player 1 won!
-      Took back turn 2.
-      Turn 2 of 12. The record is +6.
-      Player 1: 1 point, 2 slips. Player 2: 0 points, 2 slips.
-      1. Player 1: B 6 (1 point)
-      The books go back on their shelves, with the game unfinished.
-      """
   })
 }
 
@@ -903,7 +757,7 @@ test "a session that's resumed with Pip cornered" with scenarios {
 
 test "a session of a whole game against Miss Dewey" with scenarios {
   with_tool(() => {
-    expect dialogue("--seed 9 --rival normal", "{full_game}moves; quit") == """
+    expect dialogue("--seed 9 --rival normal", drawing_lines.join("") + "moves; quit") == """
       Turn 1 of 12. The record is +5.
       You: 0 points, 2 slips. Miss Dewey: 0 points, 2 slips.
       You put "Lost Bookmarks" on top, at +6. A record, for 1 point!

@@ -19,10 +19,8 @@ pub const collapse = "B 6\nC 6\n"
 pub const drawn_game =
   "B 6\nB 7\nB 9\nB 10\nB 10\nB 11\nB 11\nA -6\nA 7\nslip C 8 7\nslip A 1 11\nslip B 11 11\n"
 
+// What the first player types in that game.
+pub const drawing_lines: List<Text> = drawn_game.lines().chunks(2).map(pair => "{pair[0]}\n")
+
 // With seed 18, the second player spends both slips, and is then cornered.
 pub const cornering_game = "A -2\nslip A 1 -3\nC 1\nC 7\nB -3\nB 8\nC -5\nslip B 8 5\nA 3\n"
-
-// What the first player types in one of these games.
-pub fn first_players_lines(moves: Str) -> List<Text> {
-  moves.lines().chunks(2).map(pair => "{pair[0]}\n")
-}
