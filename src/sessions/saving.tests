@@ -39,19 +39,6 @@ test "a save that isn't made says why, even after the last screen" {
   })
 }
 
-test "notes that begin with the game's title, or follow a real save, aren't saved over" {
-  notes = each(
-    "Books Over the Edge\n\nMy essay on the game\n",
-    save_text(2, "human", moves: "C 6\nC 7\nTry C 13 next time\n"),
-  )
-  with_tool(() => {
-    write_file("essay", notes)
-    reply = reply_to(two_players, "save essay\n")
-    expect read_file("essay") == notes
-    expect reply.starts_with("{left_alone}\nPlayer 1 to move:\n")
-  })
-}
-
 const resumed_after_one_move = """
   1. Player 1: B 6 (1 point)
   Turn 2 of 12. The record is +6.
@@ -71,23 +58,11 @@ test "of six files, only the one that holds a good save is saved over" {
     for (name, contents) in others { write_file(name, contents) }
 
     write_file("other.txt", save_text(2, "human", take_backs: 3, moves: "C 6\nC 7\n"))
-    expect dialogue(
-      two_players,
-      "B 6; save essay; save plan.txt; save big; save cut.txt; save illegal.txt; save other.txt; quit",
-    ) == """
-      Turn 1 of 12. The record is +5.
-      Player 1: 0 points, 2 slips. Player 2: 0 points, 2 slips.
-      Player 1 put "A Weekend in Pisa" on top, at +6. A record, for 1 point!
-      Turn 2 of 12. The record is +6.
-      Player 1: 1 point, 2 slips. Player 2: 0 points, 2 slips.
-      {left_alone}
-      {left_alone}
-      {left_alone}
-      {left_alone}
-      {left_alone}
-      Saved.
-      The books go back on their shelves, with the game unfinished.
-      """
+    lines = others.map(((name, _)) => "save {name}\n").join("") + "save other.txt\nquit\n"
+    expect reply_to(two_players, lines, earlier: "B 6\n")
+      == "{left_alone}\nPlayer 2 to move:\n".repeat(5)
+        + "Saved.\nPlayer 2 to move:\n"
+        + "The books go back on their shelves, with the game unfinished.\n"
     for (name, contents) in others { expect read_file(name) == contents }
 
     expect read_file("other.txt") == save_text(1, "human", moves: "B 6\n")
@@ -131,7 +106,7 @@ test "an old save that has quotes in its name can be resumed, and saved over" {
   })
 }
 
-test "a session of names with ~ and quotes, before and after the last screen" {
+test "play goes on after a refused name, and one with ~ or a quote further in can be resumed" {
   with_tool(() => {
     expect dialogue(
       two_players,
