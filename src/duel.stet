@@ -18,16 +18,6 @@ pub fn Setup.is_computer(self, player: Player) -> Bool {
   @rival.skill is not none and player == @seat.other()
 }
 
-// The game after this move. Fails with a Refusal.
-fn played(game: Game, move: Move) -> Game {
-  claim succeeds == is_accepted(game, move)
-  claim if succeeds and result.ending is none { result.mover != game.mover }
-
-  var next = copy game
-  next.play(move)
-  next
-}
-
 // The computer never gives up a safe move for one that isn't.
 pub spec fn is_blunder(setup: Setup, game: Game, move: Move) -> Bool {
   setup.is_computer(game.mover)
@@ -35,17 +25,23 @@ pub spec fn is_blunder(setup: Setup, game: Game, move: Move) -> Bool {
     and any other: Move { is_safe(game, other) }
 }
 
+// A move that the rules accept, with the game on each side of it.
 pub type Turn { pub readonly before: Game, pub readonly move: Move, pub readonly after: Game }
-  claim is_accepted(@before, @move) and played(@before, @move) == @after
+  claim is_accepted(@before, @move) and @before.after(@move) == @after
   claim if @after.ending is none { @after.mover != @before.mover }
 
 // Fails with a Refusal.
-fn Turn.new(before: Game, move: Move) -> Turn {
+pub fn Turn.new(before: Game, move: Move) -> Turn {
   claim succeeds == is_accepted(before, move)
   claim if succeeds { result.before == before and result.move == move }
 
-  Turn { before, move, after: played(before, move) }
+  Turn { before, move, after: before.after(move) }
 }
+
+pub fn Turn.number(self) -> Size { @before.turn_number() }
+
+// What the move scored, which is what it added to the record.
+pub fn Turn.points(self) -> Int { @after.record - @before.record }
 
 pub type TakeBacks = Int where it >= 0
 

@@ -91,6 +91,9 @@ pub fn Game.dealt(seed: Int) -> Game {
   Game.new([volumes[0], volumes[1], volumes[2]], copy volumes[3..])
 }
 
+// Turns count from 1. The pile starts with one book, and each turn adds one.
+pub fn Game.turn_number(self) -> Size { @pile.size }
+
 // This includes the mover's turn.
 pub spec fn Game.turns_left(self) -> Int {
   if @ending is none { @waiting.size + 1 } else { 0 }
@@ -311,6 +314,16 @@ pub fn Game.play(edit self, move: Move) {
   } else {
     @cart[Int(move.slot)] = @waiting.remove(0)
   }
+}
+
+// The game as this move would leave it. Fails with a Refusal.
+pub fn Game.after(self, move: Move) -> Game {
+  claim succeeds == is_accepted(self, move)
+  claim if succeeds and result.ending is none { result.mover != @mover }
+
+  var next = copy self
+  next.play(move)
+  next
 }
 
 // Returns none for a draw, or if the game isn't over.

@@ -5,7 +5,7 @@ import cli
 import io
 import system
 import ./command { Command, Request }
-import ./duel { Duel, Rival, Setup, is_blunder }
+import ./duel { Duel, Rival, Setup, Turn, is_blunder }
 import ./game { Game, Move, Refusal }
 import ./rival
 import ./save_file
@@ -71,9 +71,8 @@ fn show(duel: Duel, names: Names) {
 fn play_move(edit duel: Duel, move: Move, names: Names) {
   proved require not is_blunder(duel.setup, duel.game, move)
 
-  before = copy duel.game
   duel.play(move)
-  Console.print(screen.report(before, move, duel.game, names))
+  Console.print(screen.report(duel.turns[duel.turns.size - 1], names))
 }
 
 fn save(name: Str, duel: Duel) {
@@ -129,7 +128,7 @@ fn obey(edit duel: Duel, line: Str, names: Names) -> Progress {
       play_move(edit duel, request.in_game(duel.game), names)
       return :moved
     }
-    :preview(request) => print_lines(screen.preview(duel.game, request.in_game(duel.game)))
+    :preview(request) => print_lines(screen.preview(Turn(duel.game, request.in_game(duel.game))))
     :slips => print_lines(screen.slip_ranges(duel.game))
     :look => show(duel, names)
     :undo => if duel.undo() is some(undone) {

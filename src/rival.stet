@@ -68,12 +68,10 @@ fn boldest_moves(game: Game) -> List<Move> {
   moves
 }
 
-fn after(game: Game, move: Move) -> Game {
+fn after_safe(game: Game, move: Move) -> Game {
   proved require is_safe(game, move)
 
-  var next = copy game
-  next.play(move) catch _ { panic("a safe move was refused") }
-  next
+  game.after(move) catch _ { panic("a safe move was refused") }
 }
 
 // The lead that the mover can expect after this many turns, by alpha-beta search. It's only exact
@@ -91,7 +89,7 @@ fn outlook(game: Game, turns: Int, floor: Int, ceiling: Int) -> Int {
   // With no safe move, this stands. A later defeat is better, since it may yet be overlooked.
   var best = -victory - turns
   for move in boldest_moves(game) {
-    best = max(best, -outlook(after(game, move), turns - 1, -ceiling, -max(floor, best)))
+    best = max(best, -outlook(after_safe(game, move), turns - 1, -ceiling, -max(floor, best)))
     if best >= ceiling { break }
   }
 
@@ -109,11 +107,11 @@ fn best_of(game: Game, moves: [Move], horizon: Int) -> Move {
   claim moves.has(result)
 
   // A move has to beat all that come before it, so ties go to the one that leaves the least room.
-  rooms = moves.map(move => room(after(game, move)))
+  rooms = moves.map(move => room(after_safe(game, move)))
   order = List.filled_by(moves.size, index => index).sorted_by(index => rooms[index])
   var chosen = 0, best = -2 * victory
   for index in order {
-    lead = -outlook(after(game, moves[index]), horizon - 1, -2 * victory, -best)
+    lead = -outlook(after_safe(game, moves[index]), horizon - 1, -2 * victory, -best)
     if lead > best {
       chosen = index
       best = lead

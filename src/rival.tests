@@ -22,9 +22,9 @@ test "it takes the most points on the last turn" {
 
 test "with no points to be had, a rival that looks ahead leaves the narrowest ranges" {
   game = Game.new([heavy; 3], [heavy, heavy])
-  rooms = safe_moves(game).map(move => room(after(game, move)))
+  rooms = safe_moves(game).map(move => room(game.after(move)))
   expect rooms.min() != rooms.max()
-  expect room(after(game, choose(game, each(Skill.normal, Skill.hard)))) == rooms.min()
+  expect room(game.after(choose(game, each(Skill.normal, Skill.hard)))) == rooms.min()
 }
 
 test "when it's cornered, it plays a move that brings the pile down" {
@@ -41,7 +41,7 @@ fn plain_outlook(game: Game, turns: Int) -> Int {
     return if game.mover is :first { lead } else { -lead }
   }
 
-  leads = boldest_moves(game).map(move => -plain_outlook(after(game, move), turns - 1))
+  leads = boldest_moves(game).map(move => -plain_outlook(game.after(move), turns - 1))
   leads.max() else (-victory - turns)
 }
 
@@ -71,7 +71,7 @@ test "on every turn, the search takes the best lead, and among those the least r
   while game.ending is none {
     move = choose(game, skill)
     best = safe_moves(game).max_by(option => {
-      next = after(game, option)
+      next = game.after(option)
       (-outlook(next, turns - 1, -2 * victory, 2 * victory), -plain_room(next))
     })
 

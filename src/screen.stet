@@ -3,7 +3,7 @@ import ./books { Volume }
 import ./balance
 import ./command { Mistake }
 import ./duel { Turn }
-import ./game { Game, Move, Player, Refusal, Slot, books_in_sight, slips_each, turns }
+import ./game { Game, Player, Refusal, Slot, books_in_sight, slips_each, turns }
 import ./safe { Range }
 import ./view { grams, signed }
 
@@ -66,11 +66,13 @@ fn range_text(range: Range) -> Text {
   }
 }
 
+fn points_text(points: Int) -> Text { points.with_noun("point", "points") }
+
 fn size_text(volume: Volume) -> Text { "{volume.length} cm, {grams(volume.title.weight)}" }
 
 fn standing_text(game: Game, names: Names, player: Player) -> Text {
   standing = game.standing(player)
-  "{names.of(player)}: {standing.points.with_noun("point", "points")}, "
+  "{names.of(player)}: {points_text(standing.points)}, "
     + standing.slips_left.with_noun("slip", "slips")
 }
 
@@ -101,7 +103,7 @@ fn cart(game: Game) -> List<Text> {
 pub fn position(game: Game, names: Names) -> List<Text> {
   heading: List<Text> = [
     "",
-    "Turn {game.pile.size} of {turns}. The record is {signed(game.record)}.",
+    "Turn {game.turn_number()} of {turns}. The record is {signed(game.record)}.",
     "{standing_text(game, names, :first)}. {standing_text(game, names, :second)}.",
   ]
   heading + view.side_view(game.pile) + [""] + cart(game)
@@ -131,7 +133,9 @@ fn slip_row(level: Str, cells: [Text]) -> Text {
 }
 
 // Tells of a move that has been played.
-pub fn report(before: Game, move: Move, after: Game, names: Names) -> Text {
+pub fn report(turn: Turn, names: Names) -> Text {
+  before = turn.before
+  move = turn.move
   excuse = if before.is_cornered() { "Cornered! " } else { "" }
   name = excuse + names.of(before.mover)
   title = before.volume(move.slot).title.text
@@ -140,46 +144,38 @@ pub fn report(before: Game, move: Move, after: Game, names: Names) -> Text {
   }
 
   placed = "{name} put \"{title}\" on top, at {signed(move.offset)}."
-  gain = after.record - before.record
-  if gain == 0 {
-    placed
-  } else {
-    "{placed} A record, for {gain.with_noun("point", "points")}!"
-  }
+  if turn.points() == 0 { placed } else { "{placed} A record, for {points_text(turn.points())}!" }
 }
 
 fn outcome(turn: Turn) -> Text {
   if turn.after.has_collapsed() { return " (toppled)" }
-  gain = turn.after.record - turn.before.record
-  if gain == 0 { "" } else { " ({gain.with_noun("point", "points")})" }
+  if turn.points() == 0 { "" } else { " ({points_text(turn.points())})" }
 }
 
 pub fn moves(turns_played: [Turn], names: Names) -> List<Text> {
   if turns_played.is_empty() { return ["No moves yet."] }
   turns_played.map(turn => {
     move = command.written(turn.move, turn.before)
-    "{turn.before.pile.size}. {names.of(turn.before.mover)}: {move}{outcome(turn)}"
+    "{turn.number()}. {names.of(turn.before.mover)}: {move}{outcome(turn)}"
   })
 }
 
 pub fn took_back(undone: [Turn]) -> Text {
-  numbers = undone.map(turn => "{turn.before.pile.size}").join(" and ")
+  numbers = undone.map(turn => "{turn.number()}").join(" and ")
   if undone.size == 1 { "Took back turn {numbers}." } else { "Took back turns {numbers}." }
 }
 
-// Shows what a move would do, and what it would leave for the rival. Fails with a Refusal.
-pub fn preview(game: Game, move: Move) -> List<Text> {
-  var next = copy game
-  next.play(move)
+// Shows what a turn that's only tried would do, and what it would leave for the rival.
+pub fn preview(turn: Turn) -> List<Text> {
+  next = turn.after
   if next.ending is some(:collapse(collapse)) {
     return view.side_view(collapse.pile, collapse.level)
       + ["That would fall."]
       + view.explain(collapse)
   }
 
-  gain = next.record - game.record
   var lines = view.side_view(next.pile)
-  lines.push("That's safe, and would score {gain.with_noun("point", "points")}.")
+  lines.push("That's safe, and would score {points_text(turn.points())}.")
   if next.ending is not none { return lines }
   lines + ["It would leave your rival these:"] + Slot.all.map(slot => cart_row(next, slot))
 }

@@ -1,3 +1,4 @@
+import ./game { Move }
 import ./piles
 
 const names = Names { first: "Ann", second: "Bo" }
@@ -21,7 +22,7 @@ test "a game that runs out of turns ends with the score" {
 
 test "a player who can't go on top is told whether a slip would do" {
   has_slips = each(true, false)
-  var game = piles.game_with_no_room_on_top(has_slips)
+  game = piles.game_with_no_room_on_top(has_slips)
   expect cart(game)[0].ends_with("safe: none")
   if has_slips {
     expect cart(game).last() == "Nothing is safe on top, but a slip is."
@@ -29,10 +30,8 @@ test "a player who can't go on top is told whether a slip would do" {
     expect cart(game).last() == "No move is safe. Whichever book goes next brings the pile down."
     expect slip_ranges(game) == ["You have no slips left."]
 
-    before = copy game
     move = Move { slot: :a, level: game.pile.size, offset: 9 }
-    game.play(move)
-    expect report(before, move, game, names)
+    expect report(Turn(game, move), names)
       == "Cornered! Ann put \"Tax Law, Abridged\" on top, at +9."
   }
 }
@@ -41,6 +40,6 @@ expect range_text(Range { low: 3, high: 3 }) == "+3 only"
 
 test "a preview of the last move offers the rival nothing" {
   game = Game.new([Volume { title: :tax, length: 14 }; 3], [])
-  expect preview(game, Move { slot: :a, level: 1, offset: 7 }).last()
+  expect preview(Turn(game, Move { slot: :a, level: 1, offset: 7 })).last()
     == "That's safe, and would score 2 points."
 }
