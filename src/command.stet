@@ -16,16 +16,18 @@ pub type Command =
   | help
   | quit
 
-pub table Mistake | message: Str {
-  unknown         | "Type a book and an offset, such as \"A 6\", or \"help\"."
-  bad_slip        | "A slip needs a book, a level and an offset, such as \"slip A 1 4\"."
-  bad_book        | "The books on the cart are A, B and C."
-  bad_level       | "A level is one of the numbers at the left of the side view."
-  bad_offset      | "An offset is a whole number of centimeters past the edge, such as 6 or -2."
-  far_offset      | "That's nowhere near the pile."
-  too_long        | "That line is too long."
-  no_file_name    | "Save needs a file name, such as \"save duel.txt\"."
-  bad_file_name   | "Type the name with no ~ or quotes, as in: save my game.txt"
+// What's wrong with a line. Once the game is over, there's no point in explaining how to type a
+// move, but a player can still save, and needs to know why that didn't work.
+pub table Mistake | matters_after_game: Bool {
+  unknown         | false
+  bad_slip        | false
+  bad_book        | false
+  bad_level       | false
+  bad_offset      | false
+  far_offset      | false
+  too_long        | false
+  no_file_name    | true
+  bad_file_name   | true
 }
 
 // Fails with a Mistake.

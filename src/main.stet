@@ -47,14 +47,6 @@ fn Options.setup(self) -> Setup {
   Setup { seed, rival: @rival else :normal, seat: if @second { :second } else { :first } }
 }
 
-fn names_in(setup: Setup) -> Names {
-  skill = setup.rival.skill else return Names { first: "Player 1", second: "Player 2" }
-  match setup.seat {
-    :first => Names { first: "You", second: skill.librarian }
-    :second => Names { first: skill.librarian, second: "You" }
-  }
-}
-
 fn print_lines(lines: [Text]) {
   for line in lines { Console.print(line) }
 }
@@ -76,8 +68,8 @@ fn play_move(edit duel: Duel, move: Move, names: Names) {
 }
 
 fn save(name: Str, duel: Duel) {
-  save_file.save(name, duel) catch unsaved { return Console.print(unsaved.message) }
-  Console.print("Saved.")
+  save_file.save(name, duel) catch unsaved { return Console.print(screen.unsaved_message(unsaved)) }
+  Console.print(screen.saved)
 }
 
 type Progress = moved | took_back | still_thinking | left
@@ -135,7 +127,7 @@ fn obey(edit duel: Duel, line: Str, names: Names) -> Progress {
       Console.print(screen.took_back(undone))
       return :took_back
     } else {
-      Console.print("There's no move to take back.")
+      Console.print(screen.nothing_to_take_back)
     }
     :moves => print_lines(screen.moves(duel.turns, names))
     :save(name) => save(name, duel)
@@ -195,8 +187,8 @@ fn take_turn(edit duel: Duel, edit input: io.Reader, names: Names) -> Bool {
 }
 
 fn run(edit duel: Duel, is_resumed: Bool) {
-  names = names_in(duel.setup)
-  Console.print("BOOKS OVER THE EDGE (seed {duel.setup.seed})\n")
+  names = Names(duel.setup)
+  Console.print(screen.title(duel.setup.seed))
   Console.print(screen.help)
   if is_resumed { print_lines(screen.moves(duel.turns, names)) }
 
@@ -211,9 +203,7 @@ fn run(edit duel: Duel, is_resumed: Bool) {
     }
   }
 
-  if duel.game.ending is none {
-    Console.print("The books go back on their shelves, with the game unfinished.")
-  }
+  if duel.game.ending is none { Console.print(screen.unfinished) }
 }
 
 fn main() -> u8 {

@@ -5,12 +5,10 @@ import system
 import ./duel { Duel }
 import ./saved_game { max_bytes }
 
-pub table Unsaved | message: Str {
-  other_file      | "That file isn't a saved game, so I left it alone."
-  failed          | "Couldn't save the game."
-}
-
-claim every unsaved: Unsaved { unsaved.message.size <= 80 }  // So it fits on a terminal.
+// Why a game wasn't saved.
+pub type Unsaved =
+  | other_file  // The name is taken by something that isn't a saved game.
+  | failed
 
 // Fails with an Unsaved.
 pub fn save(name: Str, duel: Duel) {

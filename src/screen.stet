@@ -2,17 +2,28 @@
 import ./books { Volume }
 import ./balance
 import ./command { Mistake }
-import ./duel { Turn }
+import ./duel { Setup, Turn }
 import ./game { Game, Player, Refusal, Slot, books_in_sight, slips_each, turns }
 import ./safe { Range }
+import ./save_file { Unsaved }
 import ./view { grams, signed }
 
 // Reports are in the past tense, so that they read as well with "You" as with a name.
 pub data Names { first: Text, second: Text }
 
+pub fn Names.new(setup: Setup) -> Names {
+  skill = setup.rival.skill else return Names { first: "Player 1", second: "Player 2" }
+  match setup.seat {
+    :first => Names { first: "You", second: skill.librarian }
+    :second => Names { first: skill.librarian, second: "You" }
+  }
+}
+
 fn Names.of(self, player: Player) -> Str {
   if player is :first { @first } else { @second }
 }
+
+pub fn title(seed: Int) -> Text { "BOOKS OVER THE EDGE (seed {seed})\n" }
 
 pub const help = """
   Take turns to draft a book from the cart and add it to the pile. A book's
@@ -37,6 +48,10 @@ pub const help = """
   move. Books drawn with - are light, = middling and # heavy.
   """
 
+pub const saved = "Saved."
+pub const nothing_to_take_back = "There's no move to take back."
+pub const unfinished = "The books go back on their shelves, with the game unfinished."
+
 pub table refusal_message(refusal: Refusal) -> Str {
   :game_over         => "The game is over."
   :no_such_level     => "The pile has no such level."
@@ -46,15 +61,32 @@ pub table refusal_message(refusal: Refusal) -> Str {
   :misses_book_above => "That book wouldn't reach the book above it."
 }
 
-// No reason for refusing a line wraps on an 80-column terminal.
-claim every mistake: Mistake { mistake.message.size <= 80 }
-claim every refusal: Refusal { refusal_message(refusal).size <= 80 }
+table explanation(mistake: Mistake) -> Str {
+  :unknown       => "Type a book and an offset, such as \"A 6\", or \"help\"."
+  :bad_slip      => "A slip needs a book, a level and an offset, such as \"slip A 1 4\"."
+  :bad_book      => "The books on the cart are A, B and C."
+  :bad_level     => "A level is one of the numbers at the left of the side view."
+  :bad_offset    => "An offset is a whole number of centimeters past the edge, such as 6 or -2."
+  :far_offset    => "That's nowhere near the pile."
+  :too_long      => "That line is too long."
+  :no_file_name  => "Save needs a file name, such as \"save duel.txt\"."
+  :bad_file_name => "Type the name with no ~ or quotes, as in: save my game.txt"
+}
 
-// Once the game is over, there's no point in explaining how to type a move.
 pub fn mistake_message(mistake: Mistake, game: Game) -> Str {
-  if game.ending is none or mistake is :no_file_name | :bad_file_name { return mistake.message }
+  if game.ending is none or mistake.matters_after_game { return explanation(mistake) }
   refusal_message(:game_over)
 }
+
+pub table unsaved_message(unsaved: Unsaved) -> Str {
+  :other_file => "That file isn't a saved game, so I left it alone."
+  :failed     => "Couldn't save the game."
+}
+
+// No reason for refusing a line wraps on an 80-column terminal.
+claim every refusal: Refusal { refusal_message(refusal).size <= 80 }
+claim every mistake: Mistake { explanation(mistake).size <= 80 }
+claim every unsaved: Unsaved { unsaved_message(unsaved).size <= 80 }
 
 fn range_text(range: Range) -> Text {
   proved require -balance.max_offset <= range.low and range.high <= balance.max_offset
@@ -138,12 +170,12 @@ pub fn report(turn: Turn, names: Names) -> Text {
   move = turn.move
   excuse = if before.is_cornered() { "Cornered! " } else { "" }
   name = excuse + names.of(before.mover)
-  title = before.volume(move.slot).title.text
+  book = before.volume(move.slot).title.text
   if before.is_slip(move) {
-    return "{name} slipped \"{title}\" under level {move.level + 1}, at {signed(move.offset)}."
+    return "{name} slipped \"{book}\" under level {move.level + 1}, at {signed(move.offset)}."
   }
 
-  placed = "{name} put \"{title}\" on top, at {signed(move.offset)}."
+  placed = "{name} put \"{book}\" on top, at {signed(move.offset)}."
   if turn.points() == 0 { placed } else { "{placed} A record, for {points_text(turn.points())}!" }
 }
 
