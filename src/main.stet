@@ -213,7 +213,7 @@ fn main() -> u8 {
       return match e {
         io.Error(unreadable) => io.report(2, "books: {unreadable}")
         BadLine(bad) =>
-          io.report(2, "books: {file}, line {bad.number}: {system.unquoted_line(bad.reason)}")
+          io.report(2, "books: {file}, {system.unquoted_line(screen.bad_line_message(bad))}")
       }
     }
   } else {

@@ -1,12 +1,11 @@
 // The text of a saved game: five lines on how it was set up, and then its moves.
 import ./command
 import ./duel { Duel, Rival, Setup, TakeBacks }
-import ./game { Game, Move, Player }
-import ./screen
+import ./game { Game, Move, Player, Refusal }
 
 part proofs/saved_game
 
-const heading = "Books Over the Edge"
+pub const heading = "Books Over the Edge"
 
 // A real game takes up less than 400.
 pub const max_bytes = 4096
@@ -36,19 +35,19 @@ pub fn encode(duel: Duel) -> Text {
 }
 
 // Lines count from 1. A line that's missing has the number that it should have had.
-pub data BadLine { number: Int, reason: Text }
+pub data BadLine { number: Int, flaw: Flaw }
 
-fn expected(number: Int, form: Str) -> BadLine { BadLine { number, reason: "Expected {form}." } }
+pub type Flaw = not_heading | not_field(Field) | not_move | blunder | refused(Refusal) | no_ending
 
 // The lines between the heading and the moves.
-table Field  | number: Int | label: Str   | example: Str {
-  seed       | 2           | "seed"       | "1"
-  rival      | 3           | "rival"      | "easy"
-  seat       | 4           | "seat"       | "first"
-  take_backs | 5           | "take-backs" | "0"
+pub table Field | number: Int | label: Str {
+  seed          | 2           | "seed"
+  rival         | 3           | "rival"
+  seat          | 4           | "seat"
+  take_backs    | 5           | "take-backs"
 }
 
-fn Field.bad(self) -> BadLine { expected(@number, "a line such as \"{@label} {@example}\"") }
+fn Field.bad(self) -> BadLine { BadLine { number: @number, flaw: :not_field(self) } }
 
 fn Field.word_in(self, lines: [Str]) -> Str {
   line = lines.get(@number - 1) else fail @bad()
@@ -87,15 +86,9 @@ fn replay(edit duel: Duel, line: Str, number: Int) {
       and command.written(turn.move, turn.before) == line
   }
 
-  move = decode_move(line, duel.game)
-    else fail expected(number, "a move on this pile, such as \"B 6\" or \"slip A 1 -2\"")
-  if duel.would_blunder(move) {
-    fail BadLine { number, reason: "The computer has a safe move, and this isn't one." }
-  }
-
-  duel.play(move) catch refusal {
-    fail BadLine { number, reason: screen.refusal_message(refusal) }
-  }
+  move = decode_move(line, duel.game) else fail BadLine { number, flaw: :not_move }
+  if duel.would_blunder(move) { fail BadLine { number, flaw: :blunder } }
+  duel.play(move) catch refusal { fail BadLine { number, flaw: :refused(refusal) } }
 }
 
 // Plays each move as it's written, by the rules.
@@ -119,17 +112,14 @@ fn decode_lines(lines: [Str]) -> Duel {
 
 // Fails with the first BadLine.
 pub fn decode(contents: [u8]) -> Duel {
-  if not has_heading(contents) { fail expected(1, "\"{heading}\"") }
+  if not has_heading(contents) { fail BadLine { number: 1, flaw: :not_heading } }
 
   text = contents.utf8_lossy()
   lines = text.lines()
   duel = decode_lines(lines)
 
   // `C 13` can be cut to `C 1`. This is checked last, so that any other reason is given first.
-  if not contents.ends_with("\n") {
-    reason = "This line has no ending, so the file may have been cut short."
-    fail BadLine { number: lines.size, reason }
-  }
+  if not contents.ends_with("\n") { fail BadLine { number: lines.size, flaw: :no_ending } }
 
   duel
 }

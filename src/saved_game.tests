@@ -2,6 +2,7 @@ import random
 import ./game { Slot }
 import ./rival { Skill }
 import ./samples { collapse, cornering_game, drawn_game, save_text }
+import ./screen
 
 fn bad_line(contents: [u8]) -> Int? {
   _ = decode(contents) catch bad { return bad.number }
@@ -30,7 +31,7 @@ test "any other reason to refuse a file comes before a missing ending" {
       "Expected a move on this pile, such as \"B 6\" or \"slip A 1 -2\".",
     ),
   )
-  expect decode(contents) fails bad and bad == BadLine { number, reason }
+  expect decode(contents) fails bad and screen.bad_line_message(bad) == "line {number}: {reason}"
 }
 
 test "a line that isn't of the form is named" {

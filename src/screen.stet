@@ -1,4 +1,6 @@
-// Words everything that the players read, apart from the side view.
+// Words every screen and reply. Other modules say what happened as a value, and have no messages of
+// their own, except that view.stet draws and explains the pile, and main.stet describes its
+// options.
 import ./books { Volume }
 import ./balance
 import ./command { Mistake }
@@ -6,6 +8,7 @@ import ./duel { Setup, Turn }
 import ./game { Game, Player, Refusal, Slot, books_in_sight, slips_each, turns }
 import ./safe { Range }
 import ./save_file { Unsaved }
+import ./saved_game { BadLine, Field }
 import ./view { grams, signed }
 
 // Reports are in the past tense, so that they read as well with "You" as with a name.
@@ -87,6 +90,27 @@ pub table unsaved_message(unsaved: Unsaved) -> Str {
 claim every refusal: Refusal { refusal_message(refusal).size <= 80 }
 claim every mistake: Mistake { explanation(mistake).size <= 80 }
 claim every unsaved: Unsaved { unsaved_message(unsaved).size <= 80 }
+
+table example_value(field: Field) -> Str {
+  :seed       => "1"
+  :rival      => "easy"
+  :seat       => "first"
+  :take_backs => "0"
+}
+
+// Why `--resume` refuses a file.
+pub fn bad_line_message(bad: BadLine) -> Text {
+  reason: Text = match bad.flaw {
+    :not_heading => "Expected \"{saved_game.heading}\"."
+    :not_field(field) => "Expected a line such as \"{field.label} {example_value(field)}\"."
+    :not_move => "Expected a move on this pile, such as \"B 6\" or \"slip A 1 -2\"."
+    :blunder => "The computer has a safe move, and this isn't one."
+    :refused(refusal) => refusal_message(refusal)
+    :no_ending => "This line has no ending, so the file may have been cut short."
+  }
+
+  "line {bad.number}: {reason}"
+}
 
 fn range_text(range: Range) -> Text {
   proved require -balance.max_offset <= range.low and range.high <= balance.max_offset

@@ -201,6 +201,8 @@ test "a refused file is named, with its first bad line" {
   (contents, reason) = each(
     ("", "line 1: Expected \"Books Over the Edge\"."),
     (save_text(1, "cat"), "line 3: Expected a line such as \"rival easy\"."),
+    (save_text(1, seat: "third"), "line 4: Expected a line such as \"seat first\"."),
+    (save_text(1, take_backs: -1), "line 5: Expected a line such as \"take-backs 0\"."),
     (
       save_text(1, "human", moves: "B 6\nslip A 1 -20\nA 4\n"),
       "line 7: That book wouldn't reach the book above it.",
