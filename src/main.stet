@@ -68,11 +68,13 @@ fn play_move(edit duel: Duel, move: Move, names: Names) {
 }
 
 fn save(name: Str, duel: Duel) {
+  claim succeeds  // Play goes on, even if the game couldn't be saved.
+
   save_file.save(name, duel) catch unsaved { return Console.print(screen.unsaved_message(unsaved)) }
   Console.print(screen.saved)
 }
 
-type Progress = moved | took_back | still_thinking | left
+type Progress = moved | took_back | still_thinking | wants_to_save(Text) | left
 
 spec fn asks_for(typed: Command, move: Move, game: Game) -> Bool {
   match typed {
@@ -84,26 +86,24 @@ spec fn asks_for(typed: Command, move: Move, game: Game) -> Bool {
   }
 }
 
+// Does what the line asks of this game. Saving is left to the caller, because it replays another
+// game: the one in the file that it would replace.
 fn obey(edit duel: Duel, line: Str, names: Names) -> Progress {
   proved require duel.computer_to_move() is none
 
   // Only a move that's played or taken back changes the game. A mistake, a refusal or a `try` costs
   // nothing.
-  claim if fails or result is :still_thinking | :left { identical(duel, old duel) }
+  claim if fails or result is not :moved | :took_back { identical(duel, old duel) }
   claim if succeeds and result is :took_back { command.parse(line) returns :undo }
   claim Duel.undo.calls.size == if command.parse(line) returns :undo { 1 } else { 0 }
   claim if succeeds { (result is :moved) == (command.parse(line) returns :play(_)) }
-
-  // A save replays the moves in the file that it would replace, but never in this game.
-  spec is_save = command.parse(line) returns :save(_)
-  claim if is_save { succeeds and result is :still_thinking }
+  claim if command.parse(line) returns :save(name) { succeeds and result == :wants_to_save(name) }
 
   // The move that's played or tried is the one that was read, in the game as it stands.
   claim before Game.play(current, move) {
-    is_save
-      or (identical(current, old duel.game)
-        and last command.parse(line) returned typed
-        and asks_for(typed, move, current))
+    identical(current, old duel.game)
+      and last command.parse(line) returned typed
+      and asks_for(typed, move, current)
   }
 
   // The rules have the last word on it.
@@ -130,7 +130,7 @@ fn obey(edit duel: Duel, line: Str, names: Names) -> Progress {
       Console.print(screen.nothing_to_take_back)
     }
     :moves => print_lines(screen.moves(duel.turns, names))
-    :save(name) => save(name, duel)
+    :save(name) => return :wants_to_save(name)
     :help => Console.print(screen.help)
     :quit => return :left
   }
@@ -182,7 +182,12 @@ fn take_turn(edit duel: Duel, edit input: io.Reader, names: Names) -> Bool {
       continue
     }
 
-    if progress is not :still_thinking { return progress is not :left }
+    match progress {
+      :moved | :took_back => return true
+      :still_thinking => {}
+      :wants_to_save(name) => save(name, duel)
+      :left => return false
+    }
   }
 }
 
