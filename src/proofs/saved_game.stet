@@ -15,7 +15,7 @@ pub proof fn cut_short_is_an_earlier_game(saved: Str, size: Size) {
   }
 
   whole_lines_are_kept(saved.bytes, size)
-  stays_utf8(saved.bytes, size)
+  later_lines_keep_the_setup(saved.bytes[..size].lines(), saved.bytes.lines())
 }
 
 proof fn whole_lines_are_kept(text: [u8], size: Int) {
@@ -28,7 +28,8 @@ proof fn whole_lines_are_kept(text: [u8], size: Int) {
   if end < size { whole_lines_are_kept(text[end + 1..], size - end - 1) }
 }
 
-proof fn stays_utf8(text: [u8], size: Int) {
-  require 0 <= size <= text.size, is_utf8(text)
-  claim if size > 0 and text[size - 1] == '\n' { is_utf8(text[..size]) }
+proof fn later_lines_keep_the_setup(cut: [[u8]], whole: [[u8]]) {
+  claim if cut.size <= whole.size and cut == whole[..cut.size] and decode_setup(cut) returns setup {
+    decode_setup(whole) returns same and same == setup
+  }
 }
