@@ -5,12 +5,14 @@ import ./balance { Offset }
 import ./beginner { can_score, is_in_first_range, is_in_the_middle, scores_most }
 import ./game { Game, Move, Slot, is_accepted, is_allowed, is_safe, safe_is_accepted }
 
-// `horizon` counts the turns that it weighs, including its own. With more than 4, it would be
-// drafting the blanks that stand for books out of sight. The beginner weighs none.
-pub table Skill | librarian: Str | horizon: Int? {
-  easy          | "Pip"          | none
-  normal        | "Miss Dewey"   | 2
-  hard          | "Mr. Borges"   | 4
+// A horizon counts the turns that it weighs, including its own. With more than 4, it would be
+// drafting the blanks that stand for books out of sight.
+pub type Strategy = beginner | look_ahead(horizon: Int)
+
+pub table Skill | librarian: Str | strategy: Strategy {
+  easy          | "Pip"          | :beginner
+  normal        | "Miss Dewey"   | :look_ahead(2)
+  hard          | "Mr. Borges"   | :look_ahead(4)
 }
 
 // More than any lead in points.
@@ -44,9 +46,17 @@ fn safe_moves(game: Game) -> List<Move> {
       }
     }
 
-    moves.append(safe_moves_at(game, :a, level))
-    moves.append(safe_moves_at(game, :b, level))
-    moves.append(safe_moves_at(game, :c, level))
+    for place, slot in Slot.all {
+      invariant if moves.is_empty() {
+        every move: Move {
+          if move.level > level or (move.level == level and Int(move.slot) < place) {
+            not is_safe(game, move)
+          }
+        }
+      }
+
+      moves.append(safe_moves_at(game, slot, level))
+    }
   }
 
   moves
@@ -121,6 +131,14 @@ fn best_of(game: Game, moves: [Move], horizon: Int) -> Move {
   moves[chosen]
 }
 
+// Returns none if it's cornered.
+fn look_ahead(game: Game, horizon: Int) -> Move? {
+  require 1 <= horizon <= 4
+
+  moves = safe_moves(game)
+  if moves.is_empty() { none } else { best_of(game, moves, horizon) }
+}
+
 // With no safe move, a book still has to go somewhere: squarely on top, hoping for the best.
 fn last_resort(game: Game) -> Move {
   top = game.pile[game.pile.size - 1]
@@ -148,9 +166,12 @@ pub fn choose(game: Game, skill: Skill) -> Move {
   claim if skill is :easy and game.is_slip(result) { not game.has_safe_offset(game.pile.size) }
 
   seen = game.as_seen()
-  horizon = skill.horizon else return beginner.choose(seen) else last_resort(seen)
-  moves = safe_moves(seen)
-  if moves.is_empty() { last_resort(seen) } else { best_of(seen, moves, horizon) }
+  safe_move = match skill.strategy {
+    :beginner => beginner.choose(seen)
+    :look_ahead(horizon) => look_ahead(seen, horizon)
+  }
+
+  safe_move else last_resort(seen)
 }
 
 // Two games that differ only in the books after the next three get the same move.
