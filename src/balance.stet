@@ -5,7 +5,7 @@
 //
 // A center of weight is a fraction. To keep it exact, it's never divided out: both sides of each
 // comparison are multiplied by its denominator instead.
-import ./books { Book }
+import ./books { Book, max_length }
 
 pub const table_depth = 100
 
@@ -22,7 +22,9 @@ pub data Placed { book: Book, offset: Offset }
 
 // The stretch that a book or the table covers, including both ends.
 pub data Span { back: BackEnd, front: Offset }
-pub type BackEnd = Int where -max_offset - 40 <= it < max_offset
+
+// A book's back end is its length behind its offset.
+pub type BackEnd = Int where -max_offset - max_length <= it < max_offset
 
 pub fn Span.overlaps(self, other: Span) -> Bool { @back < other.front and other.back < @front }
 
@@ -126,7 +128,8 @@ pub proof fn stays_near_the_table(pile: [Placed], level: Int) {
 // Some books taken together. Their center of weight is at `moment / (2 * weight)`.
 pub data Load { weight: Int = 0, moment: Int = 0 }
 
-// Its numbers are no larger than this many books could make them.
+// Its numbers are no larger than this many books could make them. A book weighs at most 9, so its
+// moment is at most 9 * (2 * max_offset + max_length) either way. That's 18,342, rounded up here.
 pub spec fn Load.is_within(self, count: Int) -> Bool {
   0 <= @weight <= 9 * count and -20_000 * count <= @moment <= 20_000 * count
 }

@@ -5,6 +5,7 @@ import ./safe { Range, with_book }
 
 pub const turns = 12
 pub const slips_each = 2
+const cart_size = 3
 
 // How many of the waiting books the players can see.
 pub const books_in_sight = 3
@@ -47,7 +48,7 @@ pub type Ending = out_of_turns | collapse(Collapse)
 pub type Game {
   pub readonly pile: List<Placed>,
   pub readonly record: Int,
-  pub readonly cart: [Volume; 3],
+  pub readonly cart: [Volume; cart_size],
   pub readonly waiting: List<Volume>,   // These refill the cart, in order.
   pub readonly mover: Player = :first,  // After a collapse, this is still whoever caused it.
   pub readonly first: Standing = Standing {},
@@ -73,7 +74,7 @@ pub type Game {
   claim if @ending is some(:collapse(collapse)) { is_one_piece(collapse.pile) }
 
 // The game lasts one turn more than there are books waiting.
-pub fn Game.new(cart: [Volume; 3], take waiting: List<Volume>) -> Game {
+pub fn Game.new(cart: [Volume; cart_size], take waiting: List<Volume>) -> Game {
   require waiting.size < turns
   claim result.pile == [ledger] and result.cart == cart and result.waiting == old waiting
   claim result.mover is :first and result.ending is none
@@ -87,8 +88,9 @@ pub fn Game.dealt(seed: Int) -> Game {
   claim result.pile == [ledger] and result.mover is :first
   claim result.first == Standing { points: 0, slips_left: 2 } and result.second == result.first
 
-  volumes = books.deal(seed, turns + 2)
-  Game.new([volumes[0], volumes[1], volumes[2]], copy volumes[3..])
+  // The cart starts full, and is refilled after every turn but the last.
+  volumes = books.deal(seed, cart_size + (turns - 1))
+  Game.new([volumes[0], volumes[1], volumes[2]], copy volumes[cart_size..])
 }
 
 // Turns count from 1. The pile starts with one book, and each turn adds one.
