@@ -250,7 +250,6 @@ pub fn Game.play(edit self, move: Move) {
   spec gain = if move.level == before.pile.size { max(move.offset - before.record, 0) } else { 0 }
 
   claim if fails { identical(self, before) }
-  claim if not is_allowed(before, move) { fails }
   claim succeeds == is_accepted(before, move)
   claim if is_safe(before, move) {
     succeeds

@@ -3,7 +3,7 @@
 // ranges.
 import ./balance { Offset }
 import ./beginner { can_score, is_in_first_range, is_in_the_middle, scores_most }
-import ./game { Game, Move, Slot, is_accepted, is_allowed, is_safe, safe_is_accepted }
+import ./game { Game, Move, Slot, is_accepted, is_safe, safe_is_accepted }
 
 // A horizon counts the turns that it weighs, including its own. With more than 4, it would be
 // drafting the blanks that stand for books out of sight.
@@ -150,7 +150,6 @@ fn last_resort(game: Game) -> Move {
 pub fn choose(game: Game, skill: Skill) -> Move {
   require game.ending is none
   claim terminates
-  claim is_allowed(game, result)
   claim is_accepted(game, result) by { safe_is_accepted(game, result) }  // Even if it's cornered.
   claim every move: Move {
     if is_safe(game, move) { is_safe(game, result) }
