@@ -1,5 +1,5 @@
 // Runs the real main on a simulated machine. The files in src/sessions share these helpers, and
-// each tests one subject. Only the tests of the options are here.
+// each tests one subject. Only the tests of the options and of README.md's example are here.
 import server/scenarios { run_command }
 
 // Seed 1 deals A: 8 cm, 700 g; B: 12 cm, 500 g; and C: 10 cm, 600 g.
@@ -60,5 +60,15 @@ test "with no seed, deals differ, and the seed that's printed repeats the game" 
 test "a bad option is refused" with scenarios {
   with_tool(() => {
     expect run_command(each("--seed x", "--rival cat")).exit_code == 2
+  })
+}
+
+const readme: [u8] = embed "../README.md"
+
+test "the example in README.md runs as shown" with scenarios {
+  with_tool(() => {
+    printed = output_of("--seed 1 --rival easy", "B 5\nquit\n").lines().last_items(19).join("\n")
+    command_line = `printf 'B 5\nquit\n' | tmp/main --seed 1 --rival easy | tail -n 19`
+    expect readme.contains("{command_line}\n```\n\n```\n{printed}\n```\n")
   })
 }
