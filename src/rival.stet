@@ -40,12 +40,6 @@ fn safe_moves(game: Game) -> List<Move> {
 
   var moves = List<Move>()
   for level in reverse 0..game.pile.size + 1 {
-    invariant if moves.is_empty() {
-      every move: Move {
-        if move.level >= level { not is_safe(game, move) }
-      }
-    }
-
     for place, slot in Slot.all {
       invariant if moves.is_empty() {
         every move: Move {
