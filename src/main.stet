@@ -99,7 +99,7 @@ fn obey(edit duel: Duel, line: Str, names: Names) -> Progress {
   claim if succeeds { (result is :moved) == (command.parse(line) returns :play(_)) }
   claim if command.parse(line) returns :save(name) { succeeds and result == :wants_to_save(name) }
   claim if succeeds and result is :wants_to_save(name) {
-    last command.parse(line) returned typed and typed == :save(name)
+    last command.parse(_) returned typed and typed is :save(asked) and asked == name
   }
 
   // The move that's played or tried is the one that was read, in the game as it stands.
